@@ -1,0 +1,17 @@
+# Notes
+
+## Open questions
+- **Does a list of no items have a group?** The spec says that results agree with checking every
+  subset, and that check finds one maximal group, the empty one. So that's what is listed, though
+  some other libraries list nothing. `min_size: 1` leaves it out.
+- **Are whole-number weights enough?** The spec only says "non-negative". Weights are Ints, because
+  sums of floats depend on their order, and then "weighs as much as the best" has no exact meaning.
+
+## Rules that must always hold
+1. In every group that I'm given, each pair goes together, and no other item could join.
+2. I get every group that qualifies, and none of them twice.
+3. Every group has all the members that I required. If they clash, I get nothing.
+4. Size bounds only filter. A group that's too large is skipped, and never cut down to fit.
+5. No qualifying group weighs more than the one that I'm told is heaviest.
+6. The same question always gets the same groups in the same order.
+7. My test is called once for each pair, up front, and never again.
