@@ -4,5 +4,11 @@
 pub module
 
 import ./graph
+import ./search
 
 pub type Graph = graph.Graph
+pub type Search = search.Search
+
+// Starts a listing of the maximal groups. Each comes exactly once, and the order depends only on
+// the arguments. No searching is done until a group is asked for.
+pub fn groups(graph: Graph) -> Search { Search.new(graph) }

@@ -28,3 +28,6 @@ pub fn Graph.item_count(self) -> Size { @rows.size }
 pub fn Graph.are_compatible(self, a: Int, b: Int) -> Bool {
   0 <= a < @rows.size and @rows[a].has(b)
 }
+
+// The items that go with this one.
+pub fn Graph.neighbors(self, item: Size) -> read BitSet { @rows[item] }

@@ -1,0 +1,55 @@
+// One node of the Bron-Kerbosch search tree. It stands for the maximal groups that have all of its
+// members, and otherwise only its candidates.
+
+import bitset { BitSet }
+import ./graph { Graph }
+
+// Each item that goes with all the members is either a candidate or excluded. The textbooks call
+// these three sets R, P and X.
+pub type Node {
+  pub readonly members: BitSet,
+  pub readonly candidates: BitSet,
+  // The groups that have one of these are another node's job. They're kept because a group that
+  // one of them could join isn't maximal.
+  excluded: BitSet,
+}
+
+// The node that stands for every maximal group.
+pub fn Node.root(graph: Graph) -> Node {
+  Node {
+    members: BitSet.new(),
+    candidates: BitSet.new().complement(graph.item_count()),
+    excluded: BitSet.new(),
+  }
+}
+
+// The node for those of this one's groups that have the candidate.
+pub fn Node.including(self, graph: Graph, candidate: Size) -> Node {
+  var child = copy self
+  child.members.add(candidate)
+  child.candidates.retain_all(graph.neighbors(candidate))
+  child.excluded.retain_all(graph.neighbors(candidate))
+  child
+}
+
+// Keeps only those of this node's groups that don't have the candidate.
+pub fn Node.exclude(edit self, candidate: Size) {
+  @candidates.remove(candidate)
+  @excluded.add(candidate)
+}
+
+// Of the items that go with all the members, returns one that goes with the most candidates, since
+// that leaves the fewest branches. If there are none, the members are a maximal group.
+pub fn Node.pivot(self, graph: Graph) -> Size? {
+  var joinable = copy @candidates
+  joinable.add_all(@excluded)
+  joinable.list().max_by(item => @candidates.count_shared(graph.neighbors(item)))
+}
+
+// The candidates that have to be tried. A group that had none of them would be made of the pivot's
+// neighbors, so the pivot could join it.
+pub fn Node.branches(self, graph: Graph, pivot: Size) -> BitSet {
+  var branches = copy @candidates
+  branches.remove_all(graph.neighbors(pivot))
+  branches
+}

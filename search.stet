@@ -1,0 +1,52 @@
+// Walks the search tree depth first. The path is kept in a list and not on the call stack, so the
+// walk can stop after any group, and a large group can't overflow the stack.
+
+import bitset { BitSet }
+import ./graph { Graph }
+import ./node { Node }
+
+// A node on the path, with the branches that are still to try. Those are none until the node's
+// first visit.
+type Frame { node: Node, branches: BitSet? = none }
+
+// A listing in progress. A copy carries on from the same place, independently.
+pub type Search { graph: Graph, path: List<Frame> }
+
+pub fn Search.new(graph: Graph) -> Search {
+  Search { graph, path: [Frame { node: Node.root(graph) }] }
+}
+
+pub Search is Iterator {
+  // Returns the positions of the next group's members in ascending order, or none once there are no
+  // more groups. One call can take exponential time.
+  fn next(edit self) -> List<Int>? {
+    while not @path.is_empty() {
+      if @step() is some(group) { return group }
+    }
+
+    none
+  }
+}
+
+// Does one piece of work on the deepest node, and returns its members if they're a maximal group.
+fn Search.step(edit self) -> List<Int>? {
+  Frame { node, branches } = try @path.pop()
+  if branches is some(untried) {
+    @descend(node, untried)
+  } else {
+    pivot = node.pivot(@graph) else return node.members.list().map(Int)
+    @descend(node, node.branches(@graph, pivot))
+  }
+
+  none
+}
+
+// Splits a node at its first branch, so that the groups with that item come before those without.
+fn Search.descend(edit self, take node: Node, take branches: BitSet) {
+  item = branches.first_from(0) else return
+  child = node.including(@graph, item)
+  node.exclude(item)
+  branches.remove(item)
+  @path.push(Frame { node, branches })
+  @path.push(Frame { node: child })
+}

@@ -1,0 +1,17 @@
+// The graphs that several test files use.
+
+import cliques { Graph }
+import ./model { World, numbers }
+
+pub fn graph_of(world: World) -> Graph {
+  Graph.of(world.items(), (a, b) => world.go_together(a, b))
+}
+
+// A triangle 0 1 2, a pair 2 3 that hangs from it, and 4 on its own.
+pub fn kite() -> Graph {
+  graph_of(World { size: 5, pairs: Set.of([(0, 1), (0, 2), (1, 2), (2, 3)]) })
+}
+
+// Each item clashes with just the other two of its triple. That gives 3^count maximal groups, which
+// is the most that so many items can have (Moon and Moser, 1965).
+pub fn triples(count: Int) -> Graph { Graph.of(numbers(3 * count), (a, b) => a / 3 != b / 3) }

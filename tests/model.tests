@@ -1,0 +1,41 @@
+// A slow, plain version of the spec, which checks every subset. It calls none of the package.
+
+import random
+
+// The items are the numbers below `size`, and `pairs` has those that go together, smaller first.
+pub data World { size: Int, pairs: Set<(Int, Int)> }
+
+// Each pair goes together with a chance of `percent` in 100.
+pub fn World.random(size: Int, percent: Int, edit rng: random.Rng) -> World {
+  World { size, pairs: Set.of(all_pairs(size).filter(_ => rng.below(100) < percent)) }
+}
+
+// Every possible world of this size.
+pub fn World.all(size: Int) -> List<World> {
+  pairs = all_pairs(size)
+  subsets(pairs.size).map(chosen => World { size, pairs: Set.of(chosen.map(at => pairs[at])) })
+}
+
+pub fn World.items(self) -> List<Int> { numbers(@size) }
+
+pub fn World.go_together(self, a: Int, b: Int) -> Bool { @pairs.has((min(a, b), max(a, b))) }
+
+// The maximal groups, sorted.
+pub fn World.groups(self) -> List<List<Int>> {
+  subsets(@size).filter(subset => @is_maximal_group(subset)).sorted()
+}
+
+pub fn World.is_maximal_group(self, subset: [Int]) -> Bool {
+  subset.all(a => subset.all(b => a == b or @go_together(a, b)))
+    and @items().all(other => subset.has(other) or subset.any(a => not @go_together(a, other)))
+}
+
+pub fn numbers(count: Int) -> List<Int> { List.filled_by(count, i => i) }
+
+pub fn subsets(size: Int) -> List<List<Int>> {
+  List.filled_by(1 << size, bits => numbers(size).filter(item => (bits >> item) & 1 == 1))
+}
+
+fn all_pairs(size: Int) -> List<(Int, Int)> {
+  numbers(size).flat_map(later => numbers(later).map(earlier => (earlier, later)))
+}
