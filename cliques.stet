@@ -4,11 +4,17 @@
 pub module
 
 import ./graph
+import ./query
 import ./search
 
 pub type Graph = graph.Graph
+pub type Problem = query.Problem
+pub type Query = query.Query
 pub type Search = search.Search
 
-// Starts a listing of the maximal groups. Each comes exactly once, and the order depends only on
-// the arguments. No searching is done until a group is asked for.
-pub fn groups(graph: Graph) -> Search { Search.new(graph) }
+// Starts a listing of the maximal groups that qualify. Each comes exactly once, and the order
+// depends only on the arguments. No searching is done until a group is asked for. It fails if a
+// required position has no item.
+pub fn groups(graph: Graph, query: Query = Query {}) -> Search fails Problem {
+  Search.new(graph, query)
+}

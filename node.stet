@@ -15,12 +15,24 @@ pub type Node {
 }
 
 // The node that stands for every maximal group.
-pub fn Node.root(graph: Graph) -> Node {
+fn Node.root(graph: Graph) -> Node {
   Node {
     members: BitSet.new(),
     candidates: BitSet.new().complement(graph.item_count()),
     excluded: BitSet.new(),
   }
+}
+
+// The node for the maximal groups that have all these items, or none if two of them clash.
+pub fn Node.requiring(graph: Graph, required: [Int]) -> Node? {
+  var node = Node.root(graph)
+  for item in required {
+    if node.members.has(item) { continue }
+    if not node.candidates.has(item) { return none }
+    node = node.including(graph, item)
+  }
+
+  node
 }
 
 // The node for those of this one's groups that have the candidate.

@@ -4,6 +4,7 @@
 import bitset { BitSet }
 import ./graph { Graph }
 import ./node { Node }
+import ./query { Problem, Query }
 
 // A node on the path, with the branches that are still to try. Those are none until the node's
 // first visit.
@@ -12,8 +13,14 @@ type Frame { node: Node, branches: BitSet? = none }
 // A listing in progress. A copy carries on from the same place, independently.
 pub type Search { graph: Graph, path: List<Frame> }
 
-pub fn Search.new(graph: Graph) -> Search {
-  Search { graph, path: [Frame { node: Node.root(graph) }] }
+pub fn Search.new(graph: Graph, query: Query) -> Search fails Problem {
+  for position in query.required {
+    if not (0 <= position < graph.item_count()) { fail :no_such_item(position) }
+  }
+
+  var path = List<Frame>()
+  if Node.requiring(graph, query.required) is some(node) { path.push(Frame { node }) }
+  Search { graph, path }
 }
 
 pub Search is Iterator {

@@ -1,5 +1,6 @@
 // A slow, plain version of the spec, which checks every subset. It calls none of the package.
 
+import cliques { Query }
 import random
 
 // The items are the numbers below `size`, and `pairs` has those that go together, smaller first.
@@ -20,10 +21,12 @@ pub fn World.items(self) -> List<Int> { numbers(@size) }
 
 pub fn World.go_together(self, a: Int, b: Int) -> Bool { @pairs.has((min(a, b), max(a, b))) }
 
-// The maximal groups, sorted.
-pub fn World.groups(self) -> List<List<Int>> {
-  subsets(@size).filter(subset => @is_maximal_group(subset)).sorted()
+// The maximal groups that qualify, sorted.
+pub fn World.groups(self, query: Query = Query {}) -> List<List<Int>> {
+  subsets(@size).filter(subset => qualifies(subset, query) and @is_maximal_group(subset)).sorted()
 }
+
+fn qualifies(group: [Int], query: Query) -> Bool { query.required.all(item => group.has(item)) }
 
 pub fn World.is_maximal_group(self, subset: [Int]) -> Bool {
   subset.all(a => subset.all(b => a == b or @go_together(a, b)))
