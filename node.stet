@@ -2,12 +2,14 @@
 // members, and otherwise only its candidates.
 
 import bitset { BitSet }
+import ./coloring
 import ./graph { Graph }
 
 // Each item that goes with all the members is either a candidate or excluded. The textbooks call
 // these three sets R, P and X.
 pub type Node {
   pub readonly members: BitSet,
+  pub readonly member_count: Size,
   pub readonly candidates: BitSet,
   // The groups that have one of these are another node's job. They're kept because a group that
   // one of them could join isn't maximal.
@@ -18,6 +20,7 @@ pub type Node {
 fn Node.root(graph: Graph) -> Node {
   Node {
     members: BitSet.new(),
+    member_count: 0,
     candidates: BitSet.new().complement(graph.item_count()),
     excluded: BitSet.new(),
   }
@@ -39,6 +42,7 @@ pub fn Node.requiring(graph: Graph, required: [Int]) -> Node? {
 pub fn Node.including(self, graph: Graph, candidate: Size) -> Node {
   var child = copy self
   child.members.add(candidate)
+  child.member_count += 1
   child.candidates.retain_all(graph.neighbors(candidate))
   child.excluded.retain_all(graph.neighbors(candidate))
   child
@@ -48,6 +52,17 @@ pub fn Node.including(self, graph: Graph, candidate: Size) -> Node {
 pub fn Node.exclude(edit self, candidate: Size) {
   @candidates.remove(candidate)
   @excluded.add(candidate)
+}
+
+// False only if none of this node's groups is within the bounds. It's exact if there are no
+// candidates.
+pub fn Node.may_fit(self, graph: Graph, min_size: Int, max_size: Int) -> Bool {
+  // While a candidate could join, the members aren't maximal, so a group needs at least one more.
+  smallest = @member_count + Int(not @candidates.is_empty())
+  if max(smallest, min_size) > max_size { return false }
+
+  smallest >= min_size
+    or @member_count + coloring.weight_bound(graph, @candidates, _ => 1) >= min_size
 }
 
 // Of the items that go with all the members, returns one that goes with the most candidates, since

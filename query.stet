@@ -4,6 +4,10 @@
 pub data Query {
   // The positions of items that a group must have, in any order. Repeats don't matter.
   required: List<Int> = [],
+  // The bounds are inclusive, and count the required members too. They only filter: a maximal group
+  // that's too large is skipped, and never trimmed.
+  min_size: Int = 0,
+  max_size: Int = Int.max_value(),
 }
 
 pub type Problem = no_such_item(Int)

@@ -11,7 +11,7 @@ import ./query { Problem, Query }
 type Frame { node: Node, branches: BitSet? = none }
 
 // A listing in progress. A copy carries on from the same place, independently.
-pub type Search { graph: Graph, path: List<Frame> }
+pub type Search { graph: Graph, min_size: Int, max_size: Int, path: List<Frame> }
 
 pub fn Search.new(graph: Graph, query: Query) -> Search fails Problem {
   for position in query.required {
@@ -20,7 +20,7 @@ pub fn Search.new(graph: Graph, query: Query) -> Search fails Problem {
 
   var path = List<Frame>()
   if Node.requiring(graph, query.required) is some(node) { path.push(Frame { node }) }
-  Search { graph, path }
+  Search { graph, min_size: query.min_size, max_size: query.max_size, path }
 }
 
 pub Search is Iterator {
@@ -35,12 +35,12 @@ pub Search is Iterator {
   }
 }
 
-// Does one piece of work on the deepest node, and returns its members if they're a maximal group.
+// Does one piece of work on the deepest node, and returns its members if they're a group to list.
 fn Search.step(edit self) -> List<Int>? {
   Frame { node, branches } = try @path.pop()
   if branches is some(untried) {
     @descend(node, untried)
-  } else {
+  } else if node.may_fit(@graph, @min_size, @max_size) {
     pivot = node.pivot(@graph) else return node.members.list().map(Int)
     @descend(node, node.branches(@graph, pivot))
   }

@@ -26,7 +26,21 @@ pub fn World.groups(self, query: Query = Query {}) -> List<List<Int>> {
   subsets(@size).filter(subset => qualifies(subset, query) and @is_maximal_group(subset)).sorted()
 }
 
-fn qualifies(group: [Int], query: Query) -> Bool { query.required.all(item => group.has(item)) }
+fn qualifies(group: [Int], query: Query) -> Bool {
+  query.required.all(item => group.has(item)) and query.min_size <= group.size <= query.max_size
+}
+
+// Up to two required members, and bounds that are each there half the time.
+pub fn World.random_query(self, edit rng: random.Rng) -> Query {
+  var query = Query {}
+  if @size > 0 {
+    query.required = List.filled_by(rng.below(3), _ => Int(rng.below(@size)))
+  }
+
+  if rng.below(2) == 0 { query.min_size = rng.below(6) }
+  if rng.below(2) == 0 { query.max_size = rng.below(7) }
+  query
+}
 
 pub fn World.is_maximal_group(self, subset: [Int]) -> Bool {
   subset.all(a => subset.all(b => a == b or @go_together(a, b)))
