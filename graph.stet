@@ -30,4 +30,4 @@ pub fn Graph.are_compatible(self, a: Int, b: Int) -> Bool {
 }
 
 // The items that go with this one.
-pub fn Graph.neighbors(self, item: Size) -> read BitSet { @rows[item] }
+internal fn Graph.neighbors(self, item: Size) -> read BitSet { @rows[item] }

@@ -8,8 +8,8 @@ import ./graph { Graph }
 // Each item that goes with all the members is either a candidate or excluded. The textbooks call
 // these three sets R, P and X.
 pub type Node {
-  pub readonly members: BitSet,
-  pub readonly member_count: Size,
+  members: BitSet,
+  member_count: Size,
   pub readonly candidates: BitSet,
   // The groups that have one of these are another node's job. They're kept because a group that
   // one of them could join isn't maximal.
@@ -53,6 +53,8 @@ pub fn Node.exclude(edit self, candidate: Size) {
   @candidates.remove(candidate)
   @excluded.add(candidate)
 }
+
+pub fn Node.member_list(self) -> List<Int> { @members.list().map(Int) }
 
 // False only if none of this node's groups is within the bounds. It's exact if there are no
 // candidates.

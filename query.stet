@@ -10,12 +10,18 @@ pub data Query {
   max_size: Int = Int.max_value(),
 }
 
-pub type Problem = no_such_item(Int)
+pub type Problem =
+  | no_such_item(Int)             // The required position.
+  | negative_weight(Int)          // The position of the first such weight.
+  | wrong_weight_count(Int, Int)  // How many weights there are, and how many items.
 
 Problem is Shown {
   fn text(self) -> Text {
     match self {
       :no_such_item(position) => "position {position} is required, but has no item"
+      :negative_weight(position) => "the weight at position {position} is negative"
+      :wrong_weight_count(weights, items) =>
+        "got {weights.with_noun("weight", "weights")} for {items.with_noun("item", "items")}"
     }
   }
 }

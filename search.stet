@@ -13,7 +13,7 @@ type Frame { node: Node, branches: BitSet? = none }
 // A listing in progress. A copy carries on from the same place, independently.
 pub type Search { graph: Graph, min_size: Int, max_size: Int, path: List<Frame> }
 
-pub fn Search.new(graph: Graph, query: Query) -> Search fails Problem {
+internal fn Search.new(graph: Graph, query: Query) -> Search fails Problem {
   for position in query.required {
     if not (0 <= position < graph.item_count()) { fail :no_such_item(position) }
   }
@@ -27,7 +27,7 @@ pub Search is Iterator {
   // Returns the positions of the next group's members in ascending order, or none once there are no
   // more groups. One call can take exponential time.
   fn next(edit self) -> List<Int>? {
-    while not @path.is_empty() {
+    while not @is_finished() {
       if @step() is some(group) { return group }
     }
 
@@ -35,13 +35,24 @@ pub Search is Iterator {
   }
 }
 
+internal fn Search.is_finished(self) -> Bool { @path.is_empty() }
+
+// The node that the next step will work on, if that's its first visit.
+internal fn Search.new_node(self) -> read Node? {
+  frame = try @path.last()
+  if frame.branches is none { frame.node } else { none }
+}
+
+// Gives up the groups of the node that the next step would work on.
+internal fn Search.skip_node(edit self) { _ = @path.pop() }
+
 // Does one piece of work on the deepest node, and returns its members if they're a group to list.
-fn Search.step(edit self) -> List<Int>? {
+internal fn Search.step(edit self) -> List<Int>? {
   Frame { node, branches } = try @path.pop()
   if branches is some(untried) {
     @descend(node, untried)
   } else if node.may_fit(@graph, @min_size, @max_size) {
-    pivot = node.pivot(@graph) else return node.members.list().map(Int)
+    pivot = node.pivot(@graph) else return node.member_list()
     @descend(node, node.branches(@graph, pivot))
   }
 

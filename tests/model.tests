@@ -56,3 +56,7 @@ pub fn subsets(size: Int) -> List<List<Int>> {
 fn all_pairs(size: Int) -> List<(Int, Int)> {
   numbers(size).flat_map(later => numbers(later).map(earlier => (earlier, later)))
 }
+
+pub fn weight_of(group: [Int], weights: [Int]) -> i128 {
+  group.map(item => i128(weights[item])).sum()
+}
