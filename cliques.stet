@@ -18,13 +18,21 @@ pub type WeightedGroup = heaviest.WeightedGroup
 // depends only on the arguments. No searching is done until a group is asked for. It fails if a
 // required position has no item.
 pub fn groups(graph: Graph, query: Query = Query {}) -> Search fails Problem {
+  query.check(graph.item_count())
   Search.new(graph, query)
 }
 
 // Returns the heaviest group that `groups` would list, or none if it would list none. Of several
-// that weigh the same, it returns the first that would be listed. It fails unless there's one
+// that weigh the same, the same arguments always get the same one. It fails unless there's one
 // weight for each item, no weight is negative and each required position has an item.
 pub fn heaviest_group(graph: Graph, weights: [Int], query: Query = Query {}) -> WeightedGroup?
     fails Problem {
+  if weights.size != graph.item_count() {
+    fail :wrong_weight_count(weights.size, graph.item_count())
+  }
+
+  if weights.find_where(weight => weight < 0) is some(position) { fail :negative_weight(position) }
+
+  query.check(graph.item_count())
   heaviest.find(graph, weights, query)
 }

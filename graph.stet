@@ -1,6 +1,7 @@
 // Records which pairs of items go together.
 
 import bitset { BitSet }
+import ./order { Order }
 
 // Items are known by their positions in the list that the graph was made from. The rows are frozen
 // so that a copy of the graph, which each search keeps, shares them.
@@ -31,3 +32,9 @@ pub fn Graph.are_compatible(self, a: Int, b: Int) -> Bool {
 
 // The items that go with this one.
 internal fn Graph.neighbors(self, item: Size) -> read BitSet { @rows[item] }
+
+// The same graph with its items in another order.
+internal fn Graph.renumbered(self, order: Order) -> Graph {
+  rows = order.items.map(item => BitSet.of(@rows[item].list().map(other => order.ranks[other])))
+  Graph { rows: Frozen.of(rows) }
+}

@@ -4,19 +4,24 @@
 import ./coloring
 import ./graph { Graph }
 import ./node { Node }
-import ./query { Problem, Query }
+import ./order { Order }
+import ./query { Query }
 import ./search { Search }
 
 // The weight is an i128 so that no sum of Ints can overflow it.
 pub data WeightedGroup { members: List<Int>, weight: i128 }
 
-pub fn find(graph: Graph, weights: [Int], query: Query) -> WeightedGroup? fails Problem {
-  if weights.size != graph.item_count() {
-    fail :wrong_weight_count(weights.size, graph.item_count())
-  }
+// The search runs on a copy of the graph that has the heaviest items first. It then meets a heavy
+// group early, and each color gathers items of similar weight, which makes the bounds much tighter.
+pub fn find(graph: Graph, weights: [Int], query: Query) -> WeightedGroup? {
+  order = Order.heaviest_first(weights)
+  ranked_weights = order.items.map(item => weights[item])
+  ranked_query = Query { ..query, required: query.required.map(item => Int(order.ranks[item])) }
+  best = try branch_and_bound(graph.renumbered(order), ranked_weights, ranked_query)
+  WeightedGroup { ..best, members: best.members.map(rank => Int(order.items[rank])).sorted() }
+}
 
-  if weights.find_where(weight => weight < 0) is some(position) { fail :negative_weight(position) }
-
+fn branch_and_bound(graph: Graph, weights: [Int], query: Query) -> WeightedGroup? {
   var search = Search.new(graph, query), best: WeightedGroup? = none
   while not search.is_finished() {
     if best is some(group)

@@ -10,6 +10,13 @@ pub data Query {
   max_size: Int = Int.max_value(),
 }
 
+// Refuses a query that names an item beyond the first `item_count`.
+internal fn Query.check(self, item_count: Size) fails Problem {
+  for position in @required {
+    if not (0 <= position < item_count) { fail :no_such_item(position) }
+  }
+}
+
 pub type Problem =
   | no_such_item(Int)             // The required position.
   | negative_weight(Int)          // The position of the first such weight.

@@ -4,7 +4,7 @@
 import bitset { BitSet }
 import ./graph { Graph }
 import ./node { Node }
-import ./query { Problem, Query }
+import ./query { Query }
 
 // A node on the path, with the branches that are still to try. Those are none until the node's
 // first visit.
@@ -13,11 +13,7 @@ type Frame { node: Node, branches: BitSet? = none }
 // A listing in progress. A copy carries on from the same place, independently.
 pub type Search { graph: Graph, min_size: Int, max_size: Int, path: List<Frame> }
 
-internal fn Search.new(graph: Graph, query: Query) -> Search fails Problem {
-  for position in query.required {
-    if not (0 <= position < graph.item_count()) { fail :no_such_item(position) }
-  }
-
+internal fn Search.new(graph: Graph, query: Query) -> Search {
   var path = List<Frame>()
   if Node.requiring(graph, query.required) is some(node) { path.push(Frame { node }) }
   Search { graph, min_size: query.min_size, max_size: query.max_size, path }

@@ -59,7 +59,9 @@ test "the heaviest group agrees with checking every subset" (seed: u64) {
   }
 }
 
-test "the heaviest group is the first of the best in the full listing" (seed: u64) {
+test "the heaviest group is one of the best in the full listing, and the same one each time" (
+  seed: u64,
+) {
   var rng = random.new(seed)
   world = World.random(24, rng.below(80), edit rng)
   query = world.random_query(edit rng)
@@ -68,11 +70,14 @@ test "the heaviest group is the first of the best in the full listing" (seed: u6
   graph = graph_of(world)
   listing = cliques.groups(graph, query).list()
   best = listing.map(group => weight_of(group, weights)).max()
-  expect cliques.heaviest_group(graph, weights, query)?.members
-    == listing.first_where(group => weight_of(group, weights) == best)
+  found = cliques.heaviest_group(graph, weights, query)
+  expect found?.weight == best and found == cliques.heaviest_group(graph_of(world), weights, query)
+  if found is some(group) {
+    expect listing.has(group.members) and group.weight == weight_of(group.members, weights)
+  }
 }
 
-test "the heaviest of 3^20 groups is found without visiting them all" {
-  weights = numbers(60).map(item => item % 3)
-  expect cliques.heaviest_group(triples(20), weights)?.members == numbers(20).map(n => 3 * n + 2)
+test "the heaviest of 3^60 groups is found without visiting them all" {
+  weights = numbers(180).map(item => item % 3)
+  expect cliques.heaviest_group(triples(60), weights)?.members == numbers(60).map(n => 3 * n + 2)
 }

@@ -1,0 +1,12 @@
+// A renumbering of the items, which can be read in both directions.
+
+// `items` has the position of the item at each rank, and `ranks` has the rank of each item.
+pub type Order { pub readonly items: List<Size>, pub readonly ranks: List<Size> }
+
+// Items that weigh the same stay in their order.
+pub fn Order.heaviest_first(weights: [Int]) -> Order {
+  items = List.filled_by(weights.size, item => Size(item)).sorted_by(item => -weights[item])
+  var ranks = List<Size>.filled(items.size, 0)
+  for rank, item in items { ranks[item] = rank }
+  Order { items, ranks }
+}
