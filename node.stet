@@ -8,8 +8,7 @@ import ./graph { Graph }
 // Each item that goes with all the members is either a candidate or excluded. The textbooks call
 // these three sets R, P and X.
 pub type Node {
-  members: BitSet,
-  member_count: Size,
+  pub readonly members: List<Int>,
   pub readonly candidates: BitSet,
   // The groups that have one of these are another node's job. They're kept because a group that
   // one of them could join isn't maximal.
@@ -19,8 +18,7 @@ pub type Node {
 // The node that stands for every maximal group.
 fn Node.root(graph: Graph) -> Node {
   Node {
-    members: BitSet.new(),
-    member_count: 0,
+    members: [],
     candidates: BitSet.new().complement(graph.item_count()),
     excluded: BitSet.new(),
   }
@@ -41,8 +39,7 @@ pub fn Node.requiring(graph: Graph, required: [Int]) -> Node? {
 // The node for those of this one's groups that have the candidate.
 pub fn Node.including(self, graph: Graph, candidate: Size) -> Node {
   var child = copy self
-  child.members.add(candidate)
-  child.member_count += 1
+  child.members.push(candidate)
   child.candidates.retain_all(graph.neighbors(candidate))
   child.excluded.retain_all(graph.neighbors(candidate))
   child
@@ -54,17 +51,15 @@ pub fn Node.exclude(edit self, candidate: Size) {
   @excluded.add(candidate)
 }
 
-pub fn Node.member_list(self) -> List<Int> { @members.list().map(Int) }
-
 // False only if none of this node's groups is within the bounds. It's exact if there are no
 // candidates.
 pub fn Node.may_fit(self, graph: Graph, min_size: Int, max_size: Int) -> Bool {
   // While a candidate could join, the members aren't maximal, so a group needs at least one more.
-  smallest = @member_count + Int(not @candidates.is_empty())
+  smallest = @members.size + Int(not @candidates.is_empty())
   if max(smallest, min_size) > max_size { return false }
 
   smallest >= min_size
-    or @member_count + coloring.weight_bound(graph, @candidates, _ => 1) >= min_size
+    or @members.size + coloring.weight_bound(graph, @candidates, _ => 1) >= min_size
 }
 
 // Of the items that go with all the members, returns one that goes with the most candidates, since

@@ -48,7 +48,7 @@ internal fn Search.step(edit self) -> List<Int>? {
   if branches is some(untried) {
     @descend(node, untried)
   } else if node.may_fit(@graph, @min_size, @max_size) {
-    pivot = node.pivot(@graph) else return node.member_list()
+    pivot = node.pivot(@graph) else return node.members.sorted()
     @descend(node, node.branches(@graph, pivot))
   }
 
@@ -59,8 +59,11 @@ internal fn Search.step(edit self) -> List<Int>? {
 fn Search.descend(edit self, take node: Node, take branches: BitSet) {
   item = branches.first_from(0) else return
   child = node.including(@graph, item)
-  node.exclude(item)
   branches.remove(item)
-  @path.push(Frame { node, branches })
+  if not branches.is_empty() {
+    node.exclude(item)
+    @path.push(Frame { node, branches })
+  }
+
   @path.push(Frame { node: child })
 }
