@@ -6,13 +6,35 @@ import ./order { Order }
 // Items are known by their positions in the list that the graph was made from. The rows are frozen
 // so that a copy of the graph, which each search keeps, shares them.
 pub type Graph { rows: Frozen<List<BitSet>> }
+  claim is_symmetric(@rows)
 
 // Tests each pair of items once, with the earlier item first. No item is tested against itself.
 // If the test fails, then so does this, at once.
 pub fn Graph.of<T, E>(items: [T], are_compatible: fn(T, T) -> Bool fails E) -> Graph fails E {
+  claim if succeeds {
+    result.item_count() == items.size and every b in 0..items.size {
+      every a in 0..b { result.links(a, b) == are_compatible(items[a], items[b]) }
+    }
+  }
+
   var rows = List.filled(items.size, BitSet.new())
   for later in 0..items.size {
+    invariant rows.size == items.size and is_symmetric(rows)
+    invariant every b in 0..rows.size {
+      every a in 0..b {
+        rows[a].has(b) == (b < later and are_compatible(items[a], items[b]))
+      }
+    }
+
     for earlier in 0..later {
+      invariant rows.size == items.size and is_symmetric(rows)
+      invariant every b in 0..rows.size {
+        every a in 0..b {
+          rows[a].has(b)
+            == ((b < later or (b == later and a < earlier)) and are_compatible(items[a], items[b]))
+        }
+      }
+
       if are_compatible(items[earlier], items[later]) {
         rows[earlier].add(later)
         rows[later].add(earlier)
@@ -27,14 +49,46 @@ pub fn Graph.item_count(self) -> Size { @rows.size }
 
 // Whether `a` and `b` are the positions of two different items that go together.
 pub fn Graph.are_compatible(self, a: Int, b: Int) -> Bool {
+  claim result == @links(a, b)
+
   0 <= a < @rows.size and @rows[a].has(b)
 }
 
 // The items that go with this one.
-internal fn Graph.neighbors(self, item: Size) -> read BitSet { @rows[item] }
+internal fn Graph.neighbors(self, item: Size) -> read BitSet {
+  claim every other: Int { result.has(other) == @links(item, other) }
+
+  @rows[item]
+}
 
 // The same graph with its items in another order.
 internal fn Graph.renumbered(self, order: Order) -> Graph {
+  proved require order.items.size == @item_count()
+  claim result.item_count() == @item_count()
+  claim every a in 0..@item_count() {
+    every b in 0..@item_count() { result.links(a, b) == @links(order.items[a], order.items[b]) }
+  }
+
   rows = order.items.map(item => BitSet.of(@rows[item].list().map(other => order.ranks[other])))
   Graph { rows: Frozen.of(rows) }
+}
+
+// `are_compatible`, for claims.
+pub spec fn Graph.links(self, a: Int, b: Int) -> Bool {
+  claim if result { 0 <= a < @item_count() and 0 <= b < @item_count() and a != b }
+
+  0 <= a < @rows.size and 0 <= b < @rows.size and @rows[a].has(b)
+}
+
+pub proof fn links_go_both_ways(graph: Graph, a: Int, b: Int) {
+  claim graph.links(a, b) == graph.links(b, a)
+}
+
+// Each row has only other items, whose rows have it in turn.
+spec fn is_symmetric(rows: [BitSet]) -> Bool {
+  every a in 0..rows.size {
+    every b: Int {
+      if rows[a].has(b) { 0 <= b < rows.size and b != a and rows[b].has(a) }
+    }
+  }
 }

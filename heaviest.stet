@@ -14,6 +14,8 @@ pub data WeightedGroup { members: List<Int>, weight: i128 }
 // The search runs on a copy of the graph that has the heaviest items first. It then meets a heavy
 // group early, and each color gathers items of similar weight, which makes the bounds much tighter.
 pub fn find(graph: Graph, weights: [Int], query: Query) -> WeightedGroup? {
+  proved require weights.size == graph.item_count()
+
   order = Order.heaviest_first(weights)
   ranked_weights = order.items.map(item => weights[item])
   ranked_query = Query { ..query, required: query.required.map(item => Int(order.ranks[item])) }
