@@ -1,25 +1,110 @@
 // Bounds what a group can gain from a set of candidates, without searching them.
 
 import bitset { BitSet }
+import ./definitions { is_clique, is_in, weight_of, weight_within }
 import ./graph { Graph }
 
 // No compatible choice among these items weighs more than the result. They're greedily sorted into
 // colors, within which every pair clashes, so a group has at most the heaviest of each color.
-pub fn weight_bound(graph: Graph, items: BitSet, weight_of: fn(Int) -> Int) -> i128 {
+pub fn weight_bound(graph: Graph, items: BitSet, weights: [Int]) -> i128 {
+  claim every group: List<Int> {
+    if is_clique(graph, group) { weight_within(group, items, weights) <= result }
+  }
+
+  claim if every item: Int { not items.has(item) } { result == 0 }
+
   var uncolored = copy items, bound: i128 = 0
-  while not uncolored.is_empty() { bound += remove_color(graph, edit uncolored, weight_of) }
+  while uncolored.first_from(0) is not none {
+    invariant every item: Int {
+      if uncolored.has(item) { items.has(item) }
+    }
+
+    invariant bound == 0 or any item: Int { items.has(item) }
+    invariant every group: List<Int> {
+      if is_clique(graph, group) {
+        weight_within(group, items, weights) <= bound + weight_within(group, uncolored, weights)
+      }
+    }
+
+    bound += remove_color(graph, edit uncolored, weights)
+  }
+
   bound
 }
 
 // Removes some items that all clash with each other, and returns the greatest of their weights.
-fn remove_color(graph: Graph, edit uncolored: BitSet, weight_of: fn(Int) -> Int) -> Int {
+fn remove_color(graph: Graph, edit uncolored: BitSet, weights: [Int]) -> Int {
+  claim every item: Int {
+    if uncolored.has(item) { (old uncolored).has(item) }
+  }
+
+  claim every group: List<Int> {
+    if is_clique(graph, group) {
+      weight_within(group, old uncolored, weights)
+        <= result + weight_within(group, uncolored, weights)
+    }
+  } by {
+    loses_at_most_one(graph, group, old uncolored, uncolored, weights, result)
+  }
+
   var clashing = copy uncolored, heaviest = 0, from = 0
   while clashing.first_from(from) is some(item) {
+    invariant heaviest >= 0
+    invariant every a: Int {
+      if uncolored.has(a) or clashing.has(a) { (old uncolored).has(a) }
+    }
+
+    invariant every a in 0..graph.item_count() {
+      if was_removed(a, old uncolored, uncolored) {
+        weight_of(weights, a) <= heaviest and every b in 0..graph.item_count() {
+          if clashing.has(b) or was_removed(b, old uncolored, uncolored) { not graph.links(a, b) }
+        }
+      }
+    }
+
     uncolored.remove(item)
     clashing.remove_all(graph.neighbors(item))
-    heaviest = max(heaviest, weight_of(item))
+    heaviest = max(heaviest, weights[item])
     from = item + 1
   }
 
   heaviest
+}
+
+spec fn was_removed(item: Int, before: BitSet, after: BitSet) -> Bool {
+  is_in(before, item) and not is_in(after, item)
+}
+
+// If the removed items all clash with each other, a clique had at most one of them.
+proof fn loses_at_most_one(
+  graph: Graph,
+  group: [Int],
+  before: BitSet,
+  after: BitSet,
+  weights: [Int],
+  heaviest: Int,
+) {
+  require is_clique(graph, group), heaviest >= 0
+  require every a in group {
+    if is_in(after, a) { is_in(before, a) }
+  }
+
+  require every a in group {
+    if was_removed(a, before, after) {
+      weight_of(weights, a) <= heaviest and every b in group {
+        if was_removed(b, before, after) { not graph.links(a, b) }
+      }
+    }
+  }
+
+  claim weight_within(group, before, weights) <= heaviest + weight_within(group, after, weights)
+
+  if group.find_where(a => was_removed(a, before, after)) is some(at) {
+    sum_differs_at(
+      group,
+      at,
+      item => if is_in(before, item) { weight_of(weights, item) } else { 0 },
+      item => if is_in(after, item) { weight_of(weights, item) } else { 0 },
+    )
+  }
 }

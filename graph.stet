@@ -81,6 +81,7 @@ pub spec fn Graph.links(self, a: Int, b: Int) -> Bool {
 }
 
 pub proof fn links_go_both_ways(graph: Graph, a: Int, b: Int) {
+  about graph.links(a, b)
   claim graph.links(a, b) == graph.links(b, a)
 }
 

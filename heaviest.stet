@@ -41,8 +41,7 @@ fn branch_and_bound(graph: Graph, weights: [Int], query: Query) -> WeightedGroup
 
 // None of the node's groups weighs more than this. It's exact if there are no candidates.
 fn weight_ceiling(graph: Graph, weights: [Int], node: Node) -> i128 {
-  total_weight(node.members, weights)
-    + coloring.weight_bound(graph, node.candidates, item => weights[item])
+  total_weight(node.members, weights) + coloring.weight_bound(graph, node.candidates, weights)
 }
 
 fn total_weight(members: [Int], weights: [Int]) -> i128 {

@@ -53,13 +53,13 @@ pub fn Node.exclude(edit self, candidate: Size) {
 
 // False only if none of this node's groups is within the bounds. It's exact if there are no
 // candidates.
-pub fn Node.may_fit(self, graph: Graph, min_size: Int, max_size: Int) -> Bool {
+pub fn Node.may_fit(self, graph: Graph, unit_weights: [Int], min_size: Int, max_size: Int) -> Bool {
   // While a candidate could join, the members aren't maximal, so a group needs at least one more.
   smallest = @members.size + Int(not @candidates.is_empty())
   if max(smallest, min_size) > max_size { return false }
 
   smallest >= min_size
-    or @members.size + coloring.weight_bound(graph, @candidates, _ => 1) >= min_size
+    or @members.size + coloring.weight_bound(graph, @candidates, unit_weights) >= min_size
 }
 
 // Of the items that go with all the members, returns one that goes with the most candidates, since

@@ -11,12 +11,25 @@ import ./query { Query }
 type Frame { node: Node, branches: BitSet? = none }
 
 // A listing in progress. A copy carries on from the same place, independently.
-pub type Search { graph: Graph, min_size: Int, max_size: Int, path: List<Frame> }
+pub type Search {
+  graph: Graph,
+  min_size: Int,
+  max_size: Int,
+  // A 1 for each item, which turns a bound on weight into a bound on size.
+  unit_weights: List<Int>,
+  path: List<Frame>,
+}
 
 internal fn Search.new(graph: Graph, query: Query) -> Search {
   var path = List<Frame>()
   if Node.requiring(graph, query.required) is some(node) { path.push(Frame { node }) }
-  Search { graph, min_size: query.min_size, max_size: query.max_size, path }
+  Search {
+    graph,
+    min_size: query.min_size,
+    max_size: query.max_size,
+    unit_weights: List.filled(graph.item_count(), 1),
+    path,
+  }
 }
 
 pub Search is Iterator {
@@ -47,7 +60,7 @@ internal fn Search.step(edit self) -> List<Int>? {
   Frame { node, branches } = try @path.pop()
   if branches is some(untried) {
     @descend(node, untried)
-  } else if node.may_fit(@graph, @min_size, @max_size) {
+  } else if node.may_fit(@graph, @unit_weights, @min_size, @max_size) {
     pivot = node.pivot(@graph) else return node.members.sorted()
     @descend(node, node.branches(@graph, pivot))
   }
