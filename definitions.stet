@@ -1,7 +1,8 @@
-// The terms that the claims are written in, taken from SPEC.md. None of this is compiled.
+// The terms that the claims are written in. None of this is compiled.
 
 import bitset { BitSet }
 import ./graph { Graph }
+import ./query { Query }
 
 // The group lists items in any order, with none twice, and every pair of them is compatible.
 pub spec fn is_clique(graph: Graph, group: [Int]) -> Bool {
@@ -10,12 +11,38 @@ pub spec fn is_clique(graph: Graph, group: [Int]) -> Bool {
   }
 }
 
-// `BitSet.has`, for a proof's numbers, which have no limit.
-pub spec fn is_in(set: BitSet, item: Int) -> Bool { 0 <= item <= Int.max_value() and set.has(item) }
+// No item is linked to itself, so this is false of the group's own members.
+pub spec fn can_join(graph: Graph, group: [Int], item: Int) -> Bool {
+  0 <= item < graph.item_count() and every member in group { graph.links(member, item) }
+}
+
+pub spec fn is_maximal(graph: Graph, group: [Int]) -> Bool {
+  is_clique(graph, group)
+    and every item in 0..graph.item_count() { not can_join(graph, group, item) }
+}
+
+pub spec fn qualifies(graph: Graph, query: Query, group: [Int]) -> Bool {
+  is_maximal(graph, group)
+    and includes(group, query.required)
+    and query.min_size <= group.size <= query.max_size
+}
+
+pub spec fn includes(group: [Int], items: [Int]) -> Bool {
+  every item in items { group.has(item) }
+}
+
+pub spec fn same_members(a: [Int], b: [Int]) -> Bool { includes(a, b) and includes(b, a) }
 
 pub spec fn weight_of(weights: [Int], item: Int) -> Int {
   if 0 <= item < weights.size { weights[item] } else { 0 }
 }
+
+pub spec fn group_weight(group: [Int], weights: [Int]) -> Int {
+  group.sum(item => weight_of(weights, item))
+}
+
+// `BitSet.has`, for a proof's numbers, which have no limit.
+pub spec fn is_in(set: BitSet, item: Int) -> Bool { 0 <= item <= Int.max_value() and set.has(item) }
 
 // What those of a group's members that are in the set weigh.
 pub spec fn weight_within(group: [Int], set: BitSet, weights: [Int]) -> Int {

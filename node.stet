@@ -3,10 +3,13 @@
 
 import bitset { BitSet }
 import ./coloring
+import ./definitions {
+  can_join, group_weight, includes, is_clique, is_in, is_maximal, weight_of, weight_within,
+}
 import ./graph { Graph }
+import ./lemmas
 
-// Each item that goes with all the members is either a candidate or excluded. The textbooks call
-// these three sets R, P and X.
+// The textbooks call these three sets R, P and X.
 pub type Node {
   pub readonly members: List<Int>,
   pub readonly candidates: BitSet,
@@ -15,19 +18,48 @@ pub type Node {
   excluded: BitSet,
 }
 
-// The node that stands for every maximal group.
-fn Node.root(graph: Graph) -> Node {
-  Node {
-    members: [],
-    candidates: BitSet.new().complement(graph.item_count()),
-    excluded: BitSet.new(),
+// The members go together, and each item that could join them is either a candidate or excluded.
+pub spec fn Node.is_valid(self, graph: Graph) -> Bool {
+  is_clique(graph, @members) and every item: Int {
+    (@candidates.has(item) or @excluded.has(item)) == can_join(graph, @members, item)
   }
+}
+
+// Whether a group is one of those that this node stands for.
+pub spec fn Node.covers(self, group: [Int]) -> Bool {
+  includes(group, @members)
+    and every item in group { @members.has(item) or is_in(@candidates, item) }
+}
+
+// The branches are candidates, and each of this node's groups has one of them.
+pub spec fn Node.is_split_by(self, graph: Graph, branches: BitSet) -> Bool {
+  (every item: Int {
+    if branches.has(item) { @candidates.has(item) }
+  })
+    and every group: List<Int> {
+      if is_maximal(graph, group) and @covers(group) {
+        any item in group { branches.has(item) }
+      }
+    }
 }
 
 // The node for the maximal groups that have all these items, or none if two of them clash.
 pub fn Node.requiring(graph: Graph, required: [Int]) -> Node? {
-  var node = Node.root(graph)
-  for item in required {
+  claim if result is some(node) { node.is_valid(graph) and includes(node.members, required) }
+  claim every group: List<Int> {
+    if is_clique(graph, group) and includes(group, required) {
+      result is some(node) and node.covers(group)
+    }
+  }
+
+  everything = BitSet.new().complement(graph.item_count())
+  var node = Node { members: [], candidates: everything, excluded: BitSet.new() }
+  for at, item in required {
+    invariant node.is_valid(graph) and includes(node.members, required[..at])
+    invariant every group: List<Int> {
+      if is_clique(graph, group) and includes(group, required) { node.covers(group) }
+    }
+
     if node.members.has(item) { continue }
     if not node.candidates.has(item) { return none }
     node = node.including(graph, item)
@@ -38,6 +70,14 @@ pub fn Node.requiring(graph: Graph, required: [Int]) -> Node? {
 
 // The node for those of this one's groups that have the candidate.
 pub fn Node.including(self, graph: Graph, candidate: Size) -> Node {
+  proved require @is_valid(graph), @candidates.has(candidate)
+  claim result.is_valid(graph) and result.members == @members + [candidate]
+  claim every group: List<Int> {
+    if is_clique(graph, group) {
+      result.covers(group) == (@covers(group) and group.has(candidate))
+    }
+  }
+
   var child = copy self
   child.members.push(candidate)
   child.candidates.retain_all(graph.neighbors(candidate))
@@ -54,8 +94,21 @@ pub fn Node.exclude(edit self, candidate: Size) {
 // False only if none of this node's groups is within the bounds. It's exact if there are no
 // candidates.
 pub fn Node.may_fit(self, graph: Graph, unit_weights: [Int], min_size: Int, max_size: Int) -> Bool {
+  proved require @is_valid(graph),
+    unit_weights.size == graph.item_count(),
+    every weight in unit_weights { weight == 1 }
+  claim every group: List<Int> {
+    if is_maximal(graph, group) and @covers(group) and min_size <= group.size <= max_size { result }
+  } by {
+    size_of_covered(graph, self, group, unit_weights)
+  }
+
+  claim if result and every item: Int { not @candidates.has(item) } {
+    min_size <= @members.size <= max_size
+  }
+
   // While a candidate could join, the members aren't maximal, so a group needs at least one more.
-  smallest = @members.size + Int(not @candidates.is_empty())
+  smallest = @members.size + Int(@candidates.first_from(0) is not none)
   if max(smallest, min_size) > max_size { return false }
 
   smallest >= min_size
@@ -65,6 +118,13 @@ pub fn Node.may_fit(self, graph: Graph, unit_weights: [Int], min_size: Int, max_
 // Of the items that go with all the members, returns one that goes with the most candidates, since
 // that leaves the fewest branches. If there are none, the members are a maximal group.
 pub fn Node.pivot(self, graph: Graph) -> Size? {
+  proved require @is_valid(graph)
+  claim if result is some(pivot) {
+    can_join(graph, @members, pivot)
+  } else {
+    is_maximal(graph, @members)
+  }
+
   var joinable = copy @candidates
   joinable.add_all(@excluded)
   joinable.list().max_by(item => @candidates.count_shared(graph.neighbors(item)))
@@ -73,7 +133,41 @@ pub fn Node.pivot(self, graph: Graph) -> Size? {
 // The candidates that have to be tried. A group that had none of them would be made of the pivot's
 // neighbors, so the pivot could join it.
 pub fn Node.branches(self, graph: Graph, pivot: Size) -> BitSet {
+  proved require @is_valid(graph), can_join(graph, @members, pivot)
+  claim @is_split_by(graph, result)
+
   var branches = copy @candidates
   branches.remove_all(graph.neighbors(pivot))
+  prove every group: List<Int> {
+    if @covers(group) and not can_join(graph, group, pivot) {
+      any item in group { branches.has(item) }
+    }
+  }
+
   branches
+}
+
+// A node's group weighs as much as the members and the candidates that it has.
+pub proof fn weight_of_covered(graph: Graph, node: Node, group: [Int], weights: [Int]) {
+  require node.is_valid(graph), is_clique(graph, group), node.covers(group)
+  claim group_weight(group, weights)
+    == group_weight(node.members, weights) + weight_within(group, node.candidates, weights)
+
+  lemmas.sum_of_part(group, node.members, item => weight_of(weights, item))
+  prove every item in group { node.members.has(item) != is_in(node.candidates, item) }
+}
+
+proof fn size_of_covered(graph: Graph, node: Node, group: [Int], unit_weights: [Int]) {
+  require node.is_valid(graph), is_maximal(graph, group), node.covers(group)
+  require unit_weights.size == graph.item_count(), every weight in unit_weights { weight == 1 }
+  claim group.size == node.members.size + weight_within(group, node.candidates, unit_weights)
+  claim group.size >= node.members.size
+  claim every item: Int {
+    if node.candidates.has(item) { group.size > node.members.size }
+  }
+
+  weight_of_covered(graph, node, group, unit_weights)
+  sum_bounds(group, item => weight_of(unit_weights, item), 1, 1)
+  sum_bounds(node.members, item => weight_of(unit_weights, item), 1, 1)
+  lemmas.size_of_part(group, node.members)
 }

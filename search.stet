@@ -2,7 +2,9 @@
 // walk can stop after any group, and a large group can't overflow the stack.
 
 import bitset { BitSet }
+import ./definitions { includes, is_maximal, qualifies, same_members }
 import ./graph { Graph }
+import ./lemmas
 import ./node { Node }
 import ./query { Query }
 
@@ -12,36 +14,68 @@ type Frame { node: Node, branches: BitSet? = none }
 
 // A listing in progress. A copy carries on from the same place, independently.
 pub type Search {
-  graph: Graph,
-  min_size: Int,
-  max_size: Int,
+  pub readonly graph: Graph,
+  pub readonly query: Query,
   // A 1 for each item, which turns a bound on weight into a bound on size.
   unit_weights: List<Int>,
   path: List<Frame>,
 }
+  claim @unit_weights.size == @graph.item_count() and every weight in @unit_weights { weight == 1 }
+  claim every frame in @path { frame.is_valid(@graph, @query) }
+
+spec fn Frame.is_valid(self, graph: Graph, query: Query) -> Bool {
+  @node.is_valid(graph)
+    and includes(@node.members, query.required)
+    and if @branches is some(branches) { @node.is_split_by(graph, branches) }
+}
+
+// How many more times the search will list a group, if that group qualifies.
+pub spec fn Search.times_left(self, group: [Int]) -> Int {
+  @path.count(frame => frame.node.covers(group))
+}
 
 internal fn Search.new(graph: Graph, query: Query) -> Search {
+  claim identical(result.graph, graph) and result.query == query
+  claim every group: List<Int> {
+    if qualifies(graph, query, group) { result.times_left(group) == 1 }
+  }
+
   var path = List<Frame>()
   if Node.requiring(graph, query.required) is some(node) { path.push(Frame { node }) }
-  Search {
-    graph,
-    min_size: query.min_size,
-    max_size: query.max_size,
-    unit_weights: List.filled(graph.item_count(), 1),
-    path,
-  }
+  Search { graph, query, unit_weights: List.filled(graph.item_count(), 1), path }
 }
 
 pub Search is Iterator {
   // Returns the positions of the next group's members in ascending order, or none once there are no
   // more groups. One call can take exponential time.
   fn next(edit self) -> List<Int>? {
+    claim @follows(old self, result)
+    claim if result is none {
+      every group: List<Int> { @times_left(group) == 0 }
+    }
+
     while not @is_finished() {
+      invariant @follows(old self, none)
+
       if @step() is some(group) { return group }
     }
 
     none
   }
+}
+
+// The search has moved on from `before`, and has crossed off the group that it found, if any, and
+// no other that qualifies.
+pub spec fn Search.follows(self, before: Search, found: List<Int>?) -> Bool {
+  identical(@graph, before.graph)
+    and @query == before.query
+    and (if found is some(group) { qualifies(@graph, @query, group) and group.is_sorted() })
+    and every group: List<Int> {
+      if qualifies(@graph, @query, group) {
+        before.times_left(group)
+          == @times_left(group) + Int(found is some(listed) and same_members(listed, group))
+      }
+    }
 }
 
 internal fn Search.is_finished(self) -> Bool { @path.is_empty() }
@@ -57,11 +91,20 @@ internal fn Search.skip_node(edit self) { _ = @path.pop() }
 
 // Does one piece of work on the deepest node, and returns its members if they're a group to list.
 internal fn Search.step(edit self) -> List<Int>? {
+  claim @follows(old self, result)
+
   Frame { node, branches } = try @path.pop()
   if branches is some(untried) {
     @descend(node, untried)
-  } else if node.may_fit(@graph, @unit_weights, @min_size, @max_size) {
-    pivot = node.pivot(@graph) else return node.members.sorted()
+  } else if node.may_fit(@graph, @unit_weights, @query.min_size, @query.max_size) {
+    pivot = node.pivot(@graph) else {
+      spec leaf = node
+      found = node.members.sorted()
+      proof lemmas.order_is_irrelevant(@graph, found, leaf.members)
+      prove every group: List<Int> { leaf.covers(group) == same_members(found, group) }
+      return found
+    }
+
     @descend(node, node.branches(@graph, pivot))
   }
 
@@ -70,11 +113,25 @@ internal fn Search.step(edit self) -> List<Int>? {
 
 // Splits a node at its first branch, so that the groups with that item come before those without.
 fn Search.descend(edit self, take node: Node, take branches: BitSet) {
+  proved require node.is_valid(@graph),
+    includes(node.members, @query.required),
+    node.is_split_by(@graph, branches)
+  claim identical(@graph, old @graph) and @query == old @query
+  claim every group: List<Int> {
+    if is_maximal(@graph, group) {
+      @times_left(group) == (old self).times_left(group) + Int((old node).covers(group))
+    }
+  }
+
   item = branches.first_from(0) else return
   child = node.including(@graph, item)
   branches.remove(item)
-  if not branches.is_empty() {
+  if branches.first_from(item) is not none {
     node.exclude(item)
+    prove every group: List<Int> {
+      node.covers(group) == ((old node).covers(group) and not group.has(item))
+    }
+
     @path.push(Frame { node, branches })
   }
 
