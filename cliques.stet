@@ -3,6 +3,7 @@
 
 pub module
 
+import ./definitions { qualifies }
 import ./graph
 import ./heaviest
 import ./query
@@ -18,6 +19,13 @@ pub type WeightedGroup = heaviest.WeightedGroup
 // depends only on the arguments. No searching is done until a group is asked for. It fails if a
 // required position has no item.
 pub fn groups(graph: Graph, query: Query = Query {}) -> Search fails Problem {
+  claim fails == query.required.any(item => item < 0 or item >= graph.item_count())
+  claim if succeeds {
+    identical(result.graph, graph) and result.query == query and every group: List<Int> {
+      if qualifies(graph, query, group) { result.times_left(group) == 1 }
+    }
+  }
+
   query.check(graph.item_count())
   Search.new(graph, query)
 }
