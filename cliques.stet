@@ -35,6 +35,12 @@ pub fn groups(graph: Graph, query: Query = Query {}) -> Search fails Problem {
 // weight for each item, no weight is negative and each required position has an item.
 pub fn heaviest_group(graph: Graph, weights: [Int], query: Query = Query {}) -> WeightedGroup?
     fails Problem {
+  claim fails
+    == (weights.size != graph.item_count()
+      or weights.any(weight => weight < 0)
+      or query.required.any(item => item < 0 or item >= graph.item_count()))
+  claim if succeeds { heaviest.is_heaviest(graph, weights, query, result) }
+
   if weights.size != graph.item_count() {
     fail :wrong_weight_count(weights.size, graph.item_count())
   }

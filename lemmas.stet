@@ -1,6 +1,6 @@
 // Facts about groups that several proofs use. None of this is compiled.
 
-import ./definitions { includes, is_clique, is_maximal, same_members, group_weight }
+import ./definitions { can_join, group_weight, includes, is_maximal, same_members, weight_of }
 import ./graph { Graph }
 
 // Adding up the items of `part` as they're met in `whole` gives the same sum.
@@ -36,4 +36,38 @@ pub proof fn order_is_irrelevant(graph: Graph, a: [Int], b: [Int]) {
   permutation_has_same_items(a, b)
   permutation_distinct(a, b, item => item)
   permutation_size(a, b)
+}
+
+// If `to` is `from` with each item renumbered by `forward`, then they have the same maximal groups.
+pub proof fn renumbering_keeps_groups(
+  from: Graph,
+  to: Graph,
+  forward: [Size],
+  back: [Size],
+  group: [Int],
+  image: [Int],
+) {
+  require from.item_count() == to.item_count(),
+    forward.size == from.item_count(),
+    back.size == to.item_count()
+  require every a, b in forward { b < back.size and back[b] == a }
+  require every b, a in back { a < forward.size and forward[a] == b }
+  require every a in 0..forward.size {
+    every b in 0..forward.size { from.links(a, b) == to.links(forward[a], forward[b]) }
+  }
+
+  require is_maximal(from, group),
+    image.size == group.size,
+    every at, item in group { image[at] == forward[item] }
+  claim is_maximal(to, image)
+
+  prove every item in 0..back.size { not can_join(to, image, item) } by {
+    prove not can_join(from, group, back[item])
+  }
+}
+
+pub proof fn same_weights(a: [Int], a_weights: [Int], b: [Int], b_weights: [Int]) {
+  require a.size == b.size,
+    every at in 0..a.size { weight_of(a_weights, a[at]) == weight_of(b_weights, b[at]) }
+  claim group_weight(a, a_weights) == group_weight(b, b_weights)
 }
