@@ -3,6 +3,8 @@
 
 pub module
 
+must not panic
+
 import ./definitions { qualifies }
 import ./graph
 import ./heaviest

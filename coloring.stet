@@ -1,20 +1,25 @@
 // Bounds what a group can gain from a set of candidates, without searching them.
 
 import bitset { BitSet }
-import ./definitions { is_clique, is_in, weight_of, weight_within }
+import ./definitions { count_in, is_clique, is_in, weight_of, weight_within }
 import ./graph { Graph }
+import ./lemmas
 
 // No compatible choice among these items weighs more than the result. They're greedily sorted into
 // colors, within which every pair clashes, so a group has at most the heaviest of each color.
 pub fn weight_bound(graph: Graph, items: BitSet, weights: [Int]) -> i128 {
+  proved require are_items(graph, items), weights.size == graph.item_count()
   claim every group: List<Int> {
     if is_clique(graph, group) { weight_within(group, items, weights) <= result }
   }
 
   claim if every item: Int { not items.has(item) } { result == 0 }
+  claim 0 <= result <= graph.item_count() * Int.max_value()
 
   var uncolored = copy items, bound: i128 = 0
-  while uncolored.first_from(0) is not none {
+  while uncolored.first_from(0) is some(first) {
+    decreases count_in(graph, uncolored)
+    invariant 0 <= bound <= (graph.item_count() - count_in(graph, uncolored)) * Int.max_value()
     invariant every item: Int {
       if uncolored.has(item) { items.has(item) }
     }
@@ -26,14 +31,21 @@ pub fn weight_bound(graph: Graph, items: BitSet, weights: [Int]) -> i128 {
       }
     }
 
-    bound += remove_color(graph, edit uncolored, weights)
+    spec before = uncolored
+    bound += remove_color(graph, edit uncolored, first, weights)
+    proof lemmas.count_falls(graph, before, uncolored, first)
   }
 
   bound
 }
 
-// Removes some items that all clash with each other, and returns the greatest of their weights.
-fn remove_color(graph: Graph, edit uncolored: BitSet, weights: [Int]) -> Int {
+// Removes `first` and some later items that all clash with each other, and returns the greatest of
+// their weights.
+fn remove_color(graph: Graph, edit uncolored: BitSet, first: Size, weights: [Int]) -> Int {
+  proved require are_items(graph, uncolored),
+    uncolored.has(first),
+    weights.size == graph.item_count()
+  claim result >= 0 and not uncolored.has(first)
   claim every item: Int {
     if uncolored.has(item) { (old uncolored).has(item) }
   }
@@ -47,9 +59,11 @@ fn remove_color(graph: Graph, edit uncolored: BitSet, weights: [Int]) -> Int {
     loses_at_most_one(graph, group, old uncolored, uncolored, weights, result)
   }
 
-  var clashing = copy uncolored, heaviest = 0, from = 0
+  var clashing = copy uncolored, heaviest = 0, from = first
   while clashing.first_from(from) is some(item) {
-    invariant heaviest >= 0
+    decreases graph.item_count() - from
+    invariant heaviest >= 0 and from <= graph.item_count()
+    invariant not uncolored.has(first) or (from == first and clashing.has(first))
     invariant every a: Int {
       if uncolored.has(a) or clashing.has(a) { (old uncolored).has(a) }
     }
@@ -69,6 +83,12 @@ fn remove_color(graph: Graph, edit uncolored: BitSet, weights: [Int]) -> Int {
   }
 
   heaviest
+}
+
+spec fn are_items(graph: Graph, set: BitSet) -> Bool {
+  every item: Int {
+    if set.has(item) { 0 <= item < graph.item_count() }
+  }
 }
 
 spec fn was_removed(item: Int, before: BitSet, after: BitSet) -> Bool {

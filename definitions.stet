@@ -48,3 +48,10 @@ pub spec fn is_in(set: BitSet, item: Int) -> Bool { 0 <= item <= Int.max_value()
 pub spec fn weight_within(group: [Int], set: BitSet, weights: [Int]) -> Int {
   group.sum(item => if is_in(set, item) { weight_of(weights, item) } else { 0 })
 }
+
+// How many of the graph's items are in the set.
+pub spec fn count_in(graph: Graph, set: BitSet) -> Int {
+  claim 0 <= result <= graph.item_count()
+
+  range_list(0, graph.item_count()).count(item => is_in(set, item))
+}

@@ -56,6 +56,7 @@ pub fn Graph.are_compatible(self, a: Int, b: Int) -> Bool {
 
 // The items that go with this one.
 internal fn Graph.neighbors(self, item: Size) -> read BitSet {
+  proved require item < @item_count()
   claim every other: Int { result.has(other) == @links(item, other) }
 
   @rows[item]

@@ -77,6 +77,7 @@ pub fn find(graph: Graph, weights: [Int], query: Query) -> WeightedGroup? {
 }
 
 fn branch_and_bound(graph: Graph, weights: [Int], query: Query) -> WeightedGroup? {
+  proved require weights.size == graph.item_count()
   claim is_heaviest(graph, weights, query, result)
 
   var search = Search.new(graph, query), best: WeightedGroup? = none
@@ -113,7 +114,7 @@ fn branch_and_bound(graph: Graph, weights: [Int], query: Query) -> WeightedGroup
 
 // None of the node's groups weighs more than this.
 fn weight_ceiling(graph: Graph, weights: [Int], node: Node) -> i128 {
-  proved require node.is_valid(graph)
+  proved require node.is_valid(graph), weights.size == graph.item_count()
   claim every group: List<Int> {
     if is_clique(graph, group) and node.covers(group) { group_weight(group, weights) <= result }
   } by {
@@ -124,7 +125,9 @@ fn weight_ceiling(graph: Graph, weights: [Int], node: Node) -> i128 {
 }
 
 fn total_weight(members: [Int], weights: [Int]) -> i128 {
+  proved require every member in members { 0 <= member < weights.size }
   claim result == group_weight(members, weights)
+  claim members.size * Int.min_value() <= result <= members.size * Int.max_value()
 
   var total: i128 = 0
   for member in members { total += weights[member] }

@@ -1,6 +1,9 @@
 // Facts about groups that several proofs use. None of this is compiled.
 
-import ./definitions { can_join, group_weight, includes, is_maximal, same_members, weight_of }
+import bitset { BitSet }
+import ./definitions {
+  can_join, count_in, group_weight, includes, is_in, is_maximal, same_members, weight_of,
+}
 import ./graph { Graph }
 
 // Adding up the items of `part` as they're met in `whole` gives the same sum.
@@ -70,4 +73,20 @@ pub proof fn same_weights(a: [Int], a_weights: [Int], b: [Int], b_weights: [Int]
   require a.size == b.size,
     every at in 0..a.size { weight_of(a_weights, a[at]) == weight_of(b_weights, b[at]) }
   claim group_weight(a, a_weights) == group_weight(b, b_weights)
+}
+
+pub proof fn count_falls(graph: Graph, before: BitSet, after: BitSet, lost: Int) {
+  require every item in 0..graph.item_count() {
+    if is_in(after, item) { is_in(before, item) }
+  }
+
+  require 0 <= lost < graph.item_count(), is_in(before, lost), not is_in(after, lost)
+  claim count_in(graph, after) < count_in(graph, before)
+
+  count_differs_at(
+    range_list(0, graph.item_count()),
+    lost,
+    item => is_in(after, item) or item == lost,
+    item => is_in(after, item),
+  )
 }

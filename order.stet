@@ -10,7 +10,8 @@ pub type Order { pub readonly items: List<Size>, pub readonly ranks: List<Size> 
 pub fn Order.heaviest_first(weights: [Int]) -> Order {
   claim result.items.size == weights.size
 
-  items = List.filled_by(weights.size, item => Size(item)).sorted_by(item => -weights[item])
+  keyed = List.filled_by(weights.size, item => (-i128(weights[item]), Size(item)))
+  items = keyed.sorted().map(((_, item)) => item)
   var ranks = List<Size>.filled(items.size, 0)
   for rank, item in items { ranks[item] = rank }
   Order { items, ranks }
