@@ -82,6 +82,7 @@ fn branch_and_bound(graph: Graph, weights: [Int], query: Query) -> WeightedGroup
 
   var search = Search.new(graph, query), best: WeightedGroup? = none
   while not search.is_finished() {
+    decreases search.work_left()
     invariant identical(search.graph, graph) and search.query == query
     invariant is_genuine(graph, weights, query, best)
     invariant every group: List<Int> {

@@ -4,7 +4,8 @@
 import bitset { BitSet }
 import ./coloring
 import ./definitions {
-  can_join, group_weight, includes, is_clique, is_in, is_maximal, weight_of, weight_within,
+  can_join, count_in, group_weight, includes, is_clique, is_in, is_maximal, weight_of,
+  weight_within,
 }
 import ./graph { Graph }
 import ./lemmas
@@ -41,6 +42,14 @@ pub spec fn Node.is_split_by(self, graph: Graph, branches: BitSet) -> Bool {
         any item in group { branches.has(item) }
       }
     }
+}
+
+// At least the number of steps that searching this node takes, since a step splits it into two
+// nodes that each have fewer candidates.
+pub spec fn Node.work(self, graph: Graph) -> Int {
+  claim result >= 1
+
+  (2 << count_in(graph, @candidates)) - 1
 }
 
 // The node for the maximal groups that have all these items, or none if two of them clash.
@@ -170,4 +179,15 @@ proof fn size_of_covered(graph: Graph, node: Node, group: [Int], unit_weights: [
   sum_bounds(group, item => weight_of(unit_weights, item), 1, 1)
   sum_bounds(node.members, item => weight_of(unit_weights, item), 1, 1)
   lemmas.size_of_part(group, node.members)
+}
+
+pub proof fn work_halves(graph: Graph, whole: Node, part: Node, lost: Size) {
+  require whole.is_valid(graph), whole.candidates.has(lost), not part.candidates.has(lost)
+  require every item: Int {
+    if part.candidates.has(item) { whole.candidates.has(item) }
+  }
+
+  claim 2 * part.work(graph) < whole.work(graph)
+
+  lemmas.count_falls(graph, whole.candidates, part.candidates, lost)
 }

@@ -12,6 +12,7 @@ pub fn graph_of_pairs(items: [Int], pairs: Set<(Int, Int)>) -> Graph {
 
 // A search that's run to its end lists each qualifying group exactly once, and nothing else.
 pub fn full_listing(graph: Graph, query: Query) -> List<List<Int>> {
+  claim terminates
   claim fails == query.required.any(item => item < 0 or item >= graph.item_count())
   claim if succeeds {
     every listed in result { qualifies(graph, query, listed) and listed.is_sorted() }
@@ -25,6 +26,7 @@ pub fn full_listing(graph: Graph, query: Query) -> List<List<Int>> {
 
   var search = cliques.groups(graph, query), listing = List<List<Int>>()
   loop {
+    decreases search.work_left()
     invariant identical(search.graph, graph) and search.query == query
     invariant every listed in listing { qualifies(graph, query, listed) and listed.is_sorted() }
     invariant every group: List<Int> {

@@ -5,7 +5,7 @@ import bitset { BitSet }
 import ./definitions { includes, is_maximal, qualifies, same_members }
 import ./graph { Graph }
 import ./lemmas
-import ./node { Node }
+import ./node { Node, work_halves }
 import ./query { Query }
 
 // A node on the path, with the branches that are still to try. Those are none until the node's
@@ -34,6 +34,13 @@ pub spec fn Search.times_left(self, group: [Int]) -> Int {
   @path.count(frame => frame.node.covers(group))
 }
 
+// Each step lowers this, which is why every search ends.
+pub spec fn Search.work_left(self) -> Int {
+  claim result >= 0
+
+  @path.sum(frame => frame.node.work(@graph))
+}
+
 internal fn Search.new(graph: Graph, query: Query) -> Search {
   claim identical(result.graph, graph) and result.query == query
   claim every group: List<Int> {
@@ -54,7 +61,11 @@ pub Search is Iterator {
       every group: List<Int> { @times_left(group) == 0 }
     }
 
+    claim result is none or @work_left() < (old self).work_left()
+
     while not @is_finished() {
+      decreases @work_left()
+      invariant @work_left() <= (old self).work_left()
       invariant @follows(old self, none)
 
       if @step() is some(group) { return group }
@@ -92,6 +103,7 @@ internal fn Search.skip_node(edit self) { _ = @path.pop() }
 // Does one piece of work on the deepest node, and returns its members if they're a group to list.
 internal fn Search.step(edit self) -> List<Int>? {
   claim @follows(old self, result)
+  claim (old self).is_finished() or @work_left() < (old self).work_left()
 
   Frame { node, branches } = try @path.pop()
   if branches is some(untried) {
@@ -117,6 +129,7 @@ fn Search.descend(edit self, take node: Node, take branches: BitSet) {
     includes(node.members, @query.required),
     node.is_split_by(@graph, branches)
   claim identical(@graph, old @graph) and @query == old @query
+  claim @work_left() < (old self).work_left() + (old node).work(@graph)
   claim every group: List<Int> {
     if is_maximal(@graph, group) {
       @times_left(group) == (old self).times_left(group) + Int((old node).covers(group))
@@ -125,9 +138,11 @@ fn Search.descend(edit self, take node: Node, take branches: BitSet) {
 
   item = branches.first_from(0) else return
   child = node.including(@graph, item)
+  proof work_halves(@graph, node, child, item)
   branches.remove(item)
   if branches.first_from(item) is not none {
     node.exclude(item)
+    proof work_halves(@graph, old node, node, item)
     prove every group: List<Int> {
       node.covers(group) == ((old node).covers(group) and not group.has(item))
     }
