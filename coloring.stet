@@ -24,7 +24,6 @@ pub fn weight_bound(graph: Graph, items: BitSet, weights: [Int]) -> i128 {
       if uncolored.has(item) { items.has(item) }
     }
 
-    invariant bound == 0 or any item: Int { items.has(item) }
     invariant every group: List<Int> {
       if is_clique(graph, group) {
         weight_within(group, items, weights) <= bound + weight_within(group, uncolored, weights)
@@ -62,7 +61,6 @@ fn remove_color(graph: Graph, edit uncolored: BitSet, first: Size, weights: [Int
   var clashing = copy uncolored, heaviest = 0, from = first
   while clashing.first_from(from) is some(item) {
     decreases graph.item_count() - from
-    invariant heaviest >= 0 and from <= graph.item_count()
     invariant not uncolored.has(first) or (from == first and clashing.has(first))
     invariant every a: Int {
       if uncolored.has(a) or clashing.has(a) { (old uncolored).has(a) }
@@ -118,13 +116,4 @@ proof fn loses_at_most_one(
   }
 
   claim weight_within(group, before, weights) <= heaviest + weight_within(group, after, weights)
-
-  if group.find_where(a => was_removed(a, before, after)) is some(at) {
-    sum_differs_at(
-      group,
-      at,
-      item => if is_in(before, item) { weight_of(weights, item) } else { 0 },
-      item => if is_in(after, item) { weight_of(weights, item) } else { 0 },
-    )
-  }
 }

@@ -27,7 +27,6 @@ pub fn Graph.of<T, E>(items: [T], are_compatible: fn(T, T) -> Bool fails E) -> G
     }
 
     for earlier in 0..later {
-      invariant rows.size == items.size and is_symmetric(rows)
       invariant every b in 0..rows.size {
         every a in 0..b {
           rows[a].has(b)

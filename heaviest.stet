@@ -83,7 +83,8 @@ fn branch_and_bound(graph: Graph, weights: [Int], query: Query) -> WeightedGroup
   var search = Search.new(graph, query), best: WeightedGroup? = none
   while not search.is_finished() {
     decreases search.work_left()
-    invariant identical(search.graph, graph) and search.query == query
+
+    // The best so far is a real group, and outweighs or equals each one that's been crossed off.
     invariant is_genuine(graph, weights, query, best)
     invariant every group: List<Int> {
       if qualifies(graph, query, group) and search.times_left(group) == 0 {

@@ -63,8 +63,7 @@ pub fn Node.requiring(graph: Graph, required: [Int]) -> Node? {
 
   everything = BitSet.new().complement(graph.item_count())
   var node = Node { members: [], candidates: everything, excluded: BitSet.new() }
-  for at, item in required {
-    invariant node.is_valid(graph) and includes(node.members, required[..at])
+  for item in required {
     invariant every group: List<Int> {
       if is_clique(graph, group) and includes(group, required) { node.covers(group) }
     }
@@ -147,12 +146,6 @@ pub fn Node.branches(self, graph: Graph, pivot: Size) -> BitSet {
 
   var branches = copy @candidates
   branches.remove_all(graph.neighbors(pivot))
-  prove every group: List<Int> {
-    if @covers(group) and not can_join(graph, group, pivot) {
-      any item in group { branches.has(item) }
-    }
-  }
-
   branches
 }
 
@@ -177,8 +170,6 @@ proof fn size_of_covered(graph: Graph, node: Node, group: [Int], unit_weights: [
 
   weight_of_covered(graph, node, group, unit_weights)
   sum_bounds(group, item => weight_of(unit_weights, item), 1, 1)
-  sum_bounds(node.members, item => weight_of(unit_weights, item), 1, 1)
-  lemmas.size_of_part(group, node.members)
 }
 
 pub proof fn work_halves(graph: Graph, whole: Node, part: Node, lost: Size) {

@@ -27,8 +27,6 @@ pub fn full_listing(graph: Graph, query: Query) -> List<List<Int>> {
   var search = cliques.groups(graph, query), listing = List<List<Int>>()
   loop {
     decreases search.work_left()
-    invariant identical(search.graph, graph) and search.query == query
-    invariant every listed in listing { qualifies(graph, query, listed) and listed.is_sorted() }
     invariant every group: List<Int> {
       if qualifies(graph, query, group) {
         listing.count(listed => same_members(listed, group)) + search.times_left(group) == 1

@@ -66,6 +66,8 @@ pub Search is Iterator {
     while not @is_finished() {
       decreases @work_left()
       invariant @work_left() <= (old self).work_left()
+
+      // No qualifying group has been crossed off yet.
       invariant @follows(old self, none)
 
       if @step() is some(group) { return group }
