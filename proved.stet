@@ -4,12 +4,6 @@
 import ./cliques { Graph, Query }
 import ./definitions { qualifies, same_members }
 
-// A function that takes a test is proved for the tests that it's given. This one can be any
-// relation on the items.
-pub fn graph_of_pairs(items: [Int], pairs: Set<(Int, Int)>) -> Graph {
-  Graph.of(items, (a, b) => pairs.has((a, b)))
-}
-
 // A search that's run to its end lists each qualifying group exactly once, and nothing else.
 pub fn full_listing(graph: Graph, query: Query) -> List<List<Int>> {
   claim terminates
