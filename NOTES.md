@@ -15,3 +15,12 @@
 5. No qualifying group weighs more than the one that I'm told is heaviest.
 6. The same question always gets the same groups in the same order.
 7. My test is called once for each pair, up front, and never again.
+
+## Other rules
+- A required position that has no item is refused even if other required members clash, and so are
+  bad weights.
+- Bounds that no size can meet, such as a minimum above the maximum or a negative maximum, yield
+  nothing, and aren't refused.
+- Items that are equal are still separate items.
+- The heaviest group is a maximal one, so it includes members that weigh nothing. In a tie, it
+  needn't be the one that's listed first.

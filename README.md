@@ -49,5 +49,33 @@ and break a tie for the heaviest in the same way. With no items, the empty group
 ## Time and memory
 
 There can be 3^(n/3) groups of n items, and **the search can take exponential time, even between two
-results.** A graph takes about n²/8 bytes, which its searches share, and `heaviest_group` makes a
-second one while it runs. Groups aren't kept once they've been returned.
+results.** A graph of n items takes up to about n²/8 bytes, or twice that with its rows' spare room.
+Its searches share it, but `heaviest_group` makes a second one while it runs. A search on its way to
+a group of k items holds about kn/2 + 4k² bytes, and doesn't keep the groups that it has returned.
+
+These times are for random graphs, on one core.
+
+| Items | Compatible pairs | Job | Time |
+|-:|-:|-|-:|
+| 1,000 | 30% | List 15.7 million groups | 10 s |
+| 20,000 | 0.5% | List 770,000 groups | 3 s |
+| 100,000 | 0.02% | Test the pairs and list a million groups, in 1.9 GB | 18 s |
+| 200 | 80% | Find the heaviest group | 1 s |
+
+## What's proved
+
+These hold for every graph and query. The claims are in cliques.stet and proved.stet, and their
+terms are in definitions.stet and heaviest.stet.
+
+- In each listed group, every pair is compatible and no other item could join. The group has all the
+  required members, is within the size bounds, and is in ascending order.
+- A search that's run to its end lists every such group exactly once.
+- `heaviest_group` returns such a group with its true weight, and no such group weighs more. It
+  returns none only if there's no such group.
+- `groups` and `heaviest_group` fail exactly when their arguments are bad in a way listed above.
+- Every call ends, and none panics, unless your own test does otherwise or memory runs out.
+
+"Compatible" there means what the graph says. It's only tested that `Graph.of` calls your test once
+for each pair and records its answers. So are the repeatable order, which `Problem` you get, and that
+the search is lazy and prunes. The tests also compare the results with checking every subset, for all
+graphs of up to five items and random ones of up to ten.
