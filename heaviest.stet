@@ -106,6 +106,7 @@ fn branch_and_bound(graph: Graph, weights: [Int], query: Query) -> WeightedGroup
         lemmas.sum_of_part(group, members, item => weight_of(weights, item))
       }
 
+      // The ceiling has already ruled out a lighter group, but only speed should depend on that.
       if best is some(leader) and weight <= leader.weight { continue }
       best = WeightedGroup { members, weight }
     }
