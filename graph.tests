@@ -1,3 +1,14 @@
+import random
+
+// The pairs of positions among `count` items, with the earlier one first, sorted.
+fn pairs_among(count: Size) -> List<(Int, Int)> {
+  List
+    .filled_by(count, a => List.filled_by(count - a - 1, gap => (a, a + 1 + gap)))
+    .flat_map(row => row)
+}
+
+fn positions(count: Size) -> List<Int> { List.filled_by(count, at => at) }
+
 test "each pair is tested once, with the earlier item first" {
   var asked = List<Text>()
   _ = Graph.of(["a", "b", "c", "d"], (first, second) => {
@@ -6,6 +17,38 @@ test "each pair is tested once, with the earlier item first" {
   })
 
   expect asked.sorted() == ["ab", "ac", "ad", "bc", "bd", "cd"]
+}
+
+// The answers are drawn as they're asked for, so a second asking could get another one. The larger
+// sizes are on either side of where a row needs another word.
+test "each pair is tested once whatever the answers are, and the graph keeps those" (seed: u64) {
+  count = each(0, 1, 2, 3, 9, 64, 65)
+  percent = each(0, 50, 100)
+  var rng = random.new(seed), asked = List<(Int, Int)>(), agreed = Set<(Int, Int)>()
+  graph = Graph.of(positions(count), (a, b) => {
+    asked.push((a, b))
+    answer = rng.below(100) < percent
+    if answer { agreed.add((a, b)) }
+    answer
+  })
+
+  expect asked.sorted() == pairs_among(count)
+  expect graph.item_count() == count
+  for (a, b) in asked {
+    expect graph.are_compatible(a, b) == agreed.has((a, b))
+    expect graph.are_compatible(b, a) == agreed.has((a, b))
+  }
+}
+
+test "equal items are each tested" {
+  answer = each(false, true)
+  var calls = 0
+  _ = Graph.of(["same"; 4], (_, _) => {
+    calls += 1
+    answer
+  })
+
+  expect calls == 6
 }
 
 test "the graph remembers each answer, both ways round" (numbers: List<u8>) {
@@ -34,4 +77,17 @@ test "the test's own failure reaches the caller" {
   } else {
     true
   }) fails Unknown { number: 3 }
+}
+
+test "no pair is asked about once the test has failed, whichever call that is" {
+  failing_call = each(1..=10)
+  earlier_answers = each(false, true)
+  var calls = 0
+  expect Graph.of(positions(5), (_, _) => {
+    calls += 1
+    if calls >= failing_call { fail Unknown { number: calls } }
+    earlier_answers
+  }) fails Unknown { number: failing_call }
+
+  expect calls == failing_call
 }
