@@ -13,10 +13,31 @@ pub type Graph { rows: Frozen<List<BitSet>> }
 pub fn Graph.of<T, E>(items: [T], are_compatible: fn(T, T) -> Bool fails E) -> Graph fails E {
   claim if succeeds { result.item_count() == items.size }
 
+  // No pair is asked about twice, and none after a failure.
+  claim before ask(_, a, b, _) {
+    a < b < items.size and every ask(_, c, d, _) returned _ { c != a or d != b }
+  }
+
+  claim before ask(_, _, _, _) { ask never failed }
+  claim fails == ask failed
+
+  // Every pair is asked about, and the graph has the answer that was given.
+  claim if succeeds {
+    every b in 0..items.size {
+      every a in 0..b { was_answered(a, b, result.links(a, b)) }
+    }
+  }
+
   var rows = List.filled(items.size, BitSet.new())
   for later in 0..items.size {
+    invariant rows.size == items.size and is_symmetric(rows)
+    invariant has_answers_before(rows, 0, later)
+
     for earlier in 0..later {
-      if are_compatible(items[earlier], items[later]) {
+      invariant rows.size == items.size and is_symmetric(rows)
+      invariant has_answers_before(rows, earlier, later)
+
+      if ask(items, earlier, later, are_compatible) {
         rows[earlier].add(later)
         rows[later].add(earlier)
       }
@@ -24,6 +45,15 @@ pub fn Graph.of<T, E>(items: [T], are_compatible: fn(T, T) -> Bool fails E) -> G
   }
 
   Graph { rows: Frozen.of(rows) }
+}
+
+// A claim can't name a closure's calls, so those of `Graph.of` name this one's. They wouldn't see a
+// call of the test that went round it.
+fn ask<T, E>(items: [T], earlier: Size, later: Size, test: fn(T, T) -> Bool fails E) -> Bool
+    fails E {
+  require earlier < later < items.size
+
+  test(items[earlier], items[later])
 }
 
 pub fn Graph.item_count(self) -> Size { @rows.size }
@@ -74,4 +104,28 @@ spec fn is_symmetric(rows: [BitSet]) -> Bool {
       if rows[a].has(b) { 0 <= b < rows.size and b != a and rows[b].has(a) }
     }
   }
+}
+
+// During a call of `Graph.of`, the test has given this answer about this pair.
+spec fn was_answered(a: Int, b: Int, answer: Bool) -> Bool {
+  any ask(_, c, d, _) returned given { c == a and d == b and given == answer }
+}
+
+// `Graph.of` gets to the pair `a` and `b` before it gets to `earlier` and `later`.
+spec fn comes_before(a: Int, b: Int, earlier: Int, later: Int) -> Bool {
+  b < later or (b == later and a < earlier)
+}
+
+// Just the pairs before this one have been asked about, and the rows have just their answers.
+spec fn has_answers_before(rows: [BitSet], earlier: Int, later: Int) -> Bool {
+  (every ask(_, a, b, _) returned _ { comes_before(a, b, earlier, later) })
+    and every b in 0..rows.size {
+      every a in 0..b {
+        if comes_before(a, b, earlier, later) {
+          was_answered(a, b, rows[a].has(b))
+        } else {
+          not rows[a].has(b)
+        }
+      }
+    }
 }

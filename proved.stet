@@ -3,6 +3,34 @@
 
 import ./cliques { Graph, Query }
 import ./definitions { qualifies, same_members }
+import ./graph as graph_module
+
+pub data NoAnswerFor { a: Int, b: Int }
+
+// The graph says what the test says of the items themselves, and not just what `ask` returned. This
+// test can be any relation on them, and can fail on any pairs.
+pub fn graph_of_answers(items: [Int], answers: Map<(Int, Int), Bool>) -> Graph fails NoAnswerFor {
+  claim if succeeds {
+    every b in 0..items.size {
+      every a in 0..b { answers.get((items[a], items[b])) == result.links(a, b) }
+    }
+  }
+
+  claim if fails {
+    any b in 0..items.size {
+      any a in 0..b { not answers.has((items[a], items[b])) }
+    }
+  }
+
+  graph = Graph.of(items, (a, b) => answers.get((a, b)) else fail NoAnswerFor { a, b })
+
+  // This ties the calls that `Graph.of` makes its claims about to the test that it was given.
+  prove every graph_module.ask(_, a, b, _) returned answer {
+    a < b < items.size and answers.get((items[a], items[b])) == answer
+  }
+
+  graph
+}
 
 // A search that's run to its end lists each qualifying group exactly once, and nothing else.
 pub fn full_listing(graph: Graph, query: Query) -> List<List<Int>> {
