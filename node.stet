@@ -133,6 +133,15 @@ pub fn Node.pivot(self, graph: Graph) -> Size? {
     is_maximal(graph, @members)
   }
 
+  claim if result is some(pivot) {
+    every item in 0..graph.item_count() {
+      if can_join(graph, @members, item) {
+        @candidates.count_shared(graph.neighbors(item))
+          <= @candidates.count_shared(graph.neighbors(pivot))
+      }
+    }
+  }
+
   var joinable = copy @candidates
   joinable.add_all(@excluded)
   joinable.list().max_by(item => @candidates.count_shared(graph.neighbors(item)))
@@ -143,6 +152,9 @@ pub fn Node.pivot(self, graph: Graph) -> Size? {
 pub fn Node.branches(self, graph: Graph, pivot: Size) -> BitSet {
   proved require @is_valid(graph), can_join(graph, @members, pivot)
   claim @is_split_by(graph, result)
+  claim every item: Int {
+    result.has(item) == (@candidates.has(item) and not graph.links(pivot, item))
+  }
 
   var branches = copy @candidates
   branches.remove_all(graph.neighbors(pivot))

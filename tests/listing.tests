@@ -54,3 +54,17 @@ test "the first of 3^40 groups comes without the rest" {
 test "pivoting keeps one large group from costing a visit to each of its subsets" {
   expect cliques.groups(Graph.of(numbers(200), (_, _) => true)).list() == [numbers(200)]
 }
+
+// Any pivot gives the right groups, so only their order shows which pivots were chosen.
+test "every graph of up to five items is listed in the order that the best pivots give" {
+  for world in World.all(each(0..=5)) {
+    expect cliques.groups(graph_of(world)).list() == world.groups_by_pivoting()
+  }
+}
+
+test "a random graph is listed in the order that the best pivots give" (seed: u64) {
+  var rng = random.new(seed)
+  (size, percent) = each((12, 70), (18, 50), (70, 15))
+  world = World.random(size, percent, edit rng)
+  expect cliques.groups(graph_of(world)).list() == world.groups_by_pivoting()
+}

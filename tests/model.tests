@@ -1,4 +1,5 @@
-// A slow, plain version of the spec, which checks every subset. It calls none of the package.
+// Slow, plain versions of the spec. One checks every subset, and one is the textbook's search. They
+// call none of the package.
 
 import cliques { Query }
 import random
@@ -45,6 +46,32 @@ pub fn World.random_query(self, edit rng: random.Rng) -> Query {
 pub fn World.is_maximal_group(self, subset: [Int]) -> Bool {
   subset.all(a => subset.all(b => a == b or @go_together(a, b)))
     and @items().all(other => subset.has(other) or subset.any(a => not @go_together(a, other)))
+}
+
+// The groups in the order that the textbook's recursive search with pivoting finds them (Tomita,
+// Tanaka and Takahashi, 2006), if the earliest item wins each tie and is tried first.
+pub fn World.groups_by_pivoting(self) -> List<List<Int>> { @extensions([], @items(), []) }
+
+fn World.extensions(self, members: [Int], candidates: [Int], excluded: [Int]) -> List<List<Int>> {
+  joinable = (candidates + excluded).sorted()
+  pivot = joinable.max_by(item => @partners(item, candidates).size) else return [members.sorted()]
+
+  var found = List<List<Int>>(), tried = List<Int>()
+  for item in candidates.filter(item => not @go_together(pivot, item)) {
+    untried = candidates.filter(other => not tried.has(other))
+    found += @extensions(
+      members + [item],
+      @partners(item, untried),
+      @partners(item, excluded + tried),
+    )
+    tried.push(item)
+  }
+
+  found
+}
+
+fn World.partners(self, item: Int, others: [Int]) -> List<Int> {
+  others.filter(other => @go_together(item, other))
 }
 
 pub fn numbers(count: Int) -> List<Int> { List.filled_by(count, i => i) }
