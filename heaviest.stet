@@ -78,6 +78,9 @@ pub fn find(graph: Graph, weights: [Int], query: Query) -> WeightedGroup? {
 
 fn branch_and_bound(graph: Graph, weights: [Int], query: Query) -> WeightedGroup? {
   proved require weights.size == graph.item_count()
+
+  // The answer would be right in any order, but could take exponentially longer.
+  proved require every item in 1..weights.size { weights[item - 1] >= weights[item] }
   claim is_heaviest(graph, weights, query, result)
 
   var search = Search.new(graph, query), best: WeightedGroup? = none

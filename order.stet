@@ -9,6 +9,9 @@ pub type Order { pub readonly items: List<Size>, pub readonly ranks: List<Size> 
 // Items that weigh the same stay in their order.
 pub fn Order.heaviest_first(weights: [Int]) -> Order {
   claim result.items.size == weights.size
+  claim every rank in 1..weights.size {
+    weights[result.items[rank - 1]] >= weights[result.items[rank]]
+  }
 
   keyed = List.filled_by(weights.size, item => (-i128(weights[item]), Size(item)))
   items = keyed.sorted().map(((_, item)) => item)

@@ -1,4 +1,4 @@
-import cliques { Problem, Query, WeightedGroup }
+import cliques { Graph, Problem, Query, WeightedGroup }
 import random
 import ./graphs { graph_of, kite, triples }
 import ./model { World, numbers, weight_of }
@@ -80,4 +80,13 @@ test "the heaviest group is one of the best in the full listing, and the same on
 test "the heaviest of 3^60 groups is found without visiting them all" {
   weights = numbers(180).map(item => item % 3)
   expect cliques.heaviest_group(triples(60), weights)?.members == numbers(60).map(n => 3 * n + 2)
+}
+
+// Each set of four items offers two pairs, 0 with 3 and 1 with 2, so there are 2^40 groups and they
+// all tie. Coloring the items as they come would put a heavy one in each color, for a bound that's
+// too loose to rule out any group. With the heaviest first, the bound is exact.
+test "putting the heaviest items first rules out the rest of 2^40 groups that tie" {
+  graph = Graph.of(numbers(160), (a, b) => a / 4 != b / 4 or a % 4 + b % 4 == 3)
+  weights = numbers(160).map(item => [1, 100, 1, 100][item % 4])
+  expect cliques.heaviest_group(graph, weights)?.weight == 40 * 101
 }
