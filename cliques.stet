@@ -6,7 +6,7 @@ pub module
 must not panic
 must terminate
 
-import ./definitions { qualifies }
+import ./definitions { is_missing, qualifies }
 import ./graph
 import ./heaviest
 import ./query
@@ -23,6 +23,10 @@ pub type WeightedGroup = heaviest.WeightedGroup
 // required position has no item.
 pub fn groups(graph: Graph, query: Query = Query {}) -> Search fails Problem {
   claim fails == query.required.any(item => item < 0 or item >= graph.item_count())
+  claim if fails problem {
+    problem is :no_such_item(position) and is_missing(graph, query, position)
+  }
+
   claim if succeeds {
     identical(result.graph, graph) and result.query == query and every group: List<Int> {
       if qualifies(graph, query, group) { result.times_left(group) == 1 }
@@ -42,6 +46,17 @@ pub fn heaviest_group(graph: Graph, weights: [Int], query: Query = Query {}) -> 
     == (weights.size != graph.item_count()
       or weights.any(weight => weight < 0)
       or query.required.any(item => item < 0 or item >= graph.item_count()))
+  claim if fails problem {
+    match problem {
+      :no_such_item(position) => is_missing(graph, query, position)
+      :negative_weight(position) => 0 <= position < weights.size
+        and weights[position] < 0
+        and every at in 0..position { weights[at] >= 0 }
+      :wrong_weight_count(given, needed) =>
+        given == weights.size and needed == graph.item_count() and given != needed
+    }
+  }
+
   claim if succeeds { heaviest.is_heaviest(graph, weights, query, result) }
 
   if weights.size != graph.item_count() {

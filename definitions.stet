@@ -27,6 +27,11 @@ pub spec fn qualifies(graph: Graph, query: Query, group: [Int]) -> Bool {
     and query.min_size <= group.size <= query.max_size
 }
 
+// The query requires this position, and the graph has no item there.
+pub spec fn is_missing(graph: Graph, query: Query, position: Int) -> Bool {
+  query.required.has(position) and not (0 <= position < graph.item_count())
+}
+
 pub spec fn includes(group: [Int], items: [Int]) -> Bool {
   every item in items { group.has(item) }
 }
