@@ -22,6 +22,13 @@ pub proof fn order_is_irrelevant(graph: Graph, a: [Int], b: [Int]) {
   permutation_has_same_items(a, b)
 }
 
+pub proof fn same_when_ascending(a: [Int], b: [Int]) {
+  require a.is_sorted(), a.all_distinct(item => item), b.is_sorted(), b.all_distinct(item => item)
+  claim same_members(a, b) == (a == b)
+
+  if same_members(a, b) { same_members_sorted(a, b, (x, y) => x < y) }
+}
+
 // If `to` is `from` with each item renumbered by `forward`, then they have the same maximal groups.
 pub proof fn renumbering_keeps_groups(
   from: Graph,

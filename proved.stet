@@ -1,9 +1,10 @@
 // This file is only here for its proofs. It has no "pub module" line, so the package's users can't
 // import it.
 
-import ./cliques { Graph, Query }
-import ./definitions { qualifies, same_members }
+import ./cliques { Graph, Query, WeightedGroup }
+import ./definitions { group_weight, qualifies, same_members }
 import ./graph as graph_module
+import ./lemmas { same_when_ascending }
 
 pub data NoAnswerFor { a: Int, b: Int }
 
@@ -59,8 +60,11 @@ pub fn full_listing(graph: Graph, query: Query) -> List<List<Int>> {
   }
 }
 
-// This says what mustn't happen without the claims' own terms, in case one of those is wrong. A
-// group never has two members that clash, and never leaves out an item that would have fitted.
+// The rest of this file says what mustn't happen without the claims' own terms, in case one of
+// those is wrong.
+
+// A group never has two members that clash, never leaves out an item that would have fitted or was
+// required, and is never out of bounds.
 pub fn next_group_is_safe(edit search: cliques.Search) -> List<Int>? {
   claim if result is some(group) {
     every i in 0..group.size {
@@ -74,5 +78,66 @@ pub fn next_group_is_safe(edit search: cliques.Search) -> List<Int>? {
     }
   }
 
+  claim if result is some(group) {
+    search.query.required.all(item => group.has(item))
+      and search.query.min_size <= group.size <= search.query.max_size
+  }
+
   search.next()
+}
+
+// A group that passes a check by hand is never missed, and never listed twice.
+pub fn times_listed(graph: Graph, query: Query, group: [Int]) -> Int {
+  proved require every i, member in group {
+    0 <= member < graph.item_count()
+      and every j in 0..i { group[j] < member and graph.are_compatible(group[j], member) }
+  }
+
+  proved require every other in 0..graph.item_count() {
+    group.has(other) or group.any(member => not graph.are_compatible(member, other))
+  }
+
+  proved require query.required.all(item => group.has(item)),
+    query.min_size <= group.size <= query.max_size
+  claim succeeds and result == 1
+
+  listing = full_listing(graph, query)
+  prove qualifies(graph, query, group)
+  prove every listed in listing { same_members(listed, group) == (listed == group) } by {
+    same_when_ascending(listed, group)
+  }
+
+  listing.count(listed => listed == group)
+}
+
+// The heaviest group is never one that isn't listed, and no listed group ever outweighs it.
+pub fn heaviest_and_listing(
+  graph: Graph,
+  weights: [Int],
+  query: Query,
+) -> (WeightedGroup?, List<List<Int>>) {
+  claim if succeeds and result is (none, listing) { listing.is_empty() }
+  claim if succeeds and result is (some(best), listing) {
+    listing.has(best.members)
+      and best.weight == best.members.sum(item => weights[item])
+      and every listed in listing { listed.sum(item => weights[item]) <= best.weight }
+  }
+
+  best = cliques.heaviest_group(graph, weights, query)
+  listing = full_listing(graph, query)
+  if best is some(found) {
+    prove every listed in listing {
+      same_members(listed, found.members) == (listed == found.members)
+    } by {
+      same_when_ascending(listed, found.members)
+    }
+
+    prove every listed in listing {
+      listed.sum(item => weights[item]) == group_weight(listed, weights)
+    } by {
+      prove every item in listed { 0 <= item < weights.size }
+    }
+  }
+
+  (best, listing)
 }
