@@ -21,7 +21,7 @@ pub type WeightedGroup = heaviest.WeightedGroup
 // Starts a listing of the maximal groups that qualify. Each comes exactly once, and the order
 // depends only on the arguments. No searching is done until a group is asked for. It fails if a
 // required position has no item.
-pub fn groups(graph: Graph, query: Query = Query {}) -> Search fails Problem {
+pub fn groups(graph: Graph, query: Query = Query {}) -> Search fails Problem uses nothing {
   claim fails == query.required.any(item => item < 0 or item >= graph.item_count())
   claim if fails problem {
     problem is :no_such_item(position) and is_missing(graph, query, position)
@@ -41,7 +41,7 @@ pub fn groups(graph: Graph, query: Query = Query {}) -> Search fails Problem {
 // that weigh the same, the same arguments always get the same one. It fails unless there's one
 // weight for each item, no weight is negative and each required position has an item.
 pub fn heaviest_group(graph: Graph, weights: [Int], query: Query = Query {}) -> WeightedGroup?
-    fails Problem {
+    fails Problem uses nothing {
   claim fails
     == (weights.size != graph.item_count()
       or weights.any(weight => weight < 0)

@@ -55,7 +55,7 @@ internal fn Search.new(graph: Graph, query: Query) -> Search {
 pub Search is Iterator {
   // Returns the positions of the next group's members in ascending order, or none once there are no
   // more groups. One call can take exponential time.
-  fn next(edit self) -> List<Int>? {
+  fn next(edit self) -> List<Int>? uses nothing {
     claim @follows(old self, result)
     claim if result is none {
       every group: List<Int> { @times_left(group) == 0 }

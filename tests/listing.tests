@@ -1,4 +1,4 @@
-import cliques { Graph }
+import cliques { Graph, Query }
 import random
 import ./graphs { graph_of, kite, triples }
 import ./model { World, numbers }
@@ -49,6 +49,17 @@ test "the order repeats, and a copy of a search carries on by itself" (seed: u64
 
 test "the first of 3^40 groups comes without the rest" {
   expect cliques.groups(triples(40)).first()?.size == 40
+}
+
+// Every group here has 40 items, and finding that none has fewer would take some 3^39 steps.
+test "no searching is done until a group is asked for" {
+  expect cliques.groups(triples(40), Query { max_size: 39 }) succeeds
+}
+
+// The item that goes with no other is a group by itself. After it come the same 3^39 steps.
+test "no searching is done beyond the group that was asked for" {
+  graph = Graph.of(numbers(121), (a, b) => a > 0 and (a - 1) / 3 != (b - 1) / 3)
+  expect cliques.groups(graph, Query { max_size: 39 }).first() == [0]
 }
 
 test "pivoting keeps one large group from costing a visit to each of its subsets" {

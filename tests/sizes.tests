@@ -5,6 +5,9 @@ import ./model { World }
 
 fn kite_groups(query: Query) -> List<List<Int>> { cliques.groups(kite(), query).list() }
 
+// No graph in the tests is large enough to show a default that cut off only very large groups.
+expect Query {} == Query { required: [], min_size: 0, max_size: Int.max_value() }
+
 test "both bounds are inclusive" {
   expect kite_groups(Query { min_size: 2 }) == [[0, 1, 2], [2, 3]]
   expect kite_groups(Query { min_size: 2, max_size: 2 }) == [[2, 3]]
