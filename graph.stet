@@ -31,10 +31,11 @@ pub fn Graph.of<T, E>(items: [T], are_compatible: fn(T, T) -> Bool fails E) -> G
   var rows = List.filled(items.size, BitSet.new())
   for later in 0..items.size {
     invariant rows.size == items.size and is_symmetric(rows)
+
+    // The pairs among the items before `later` are done, so at the end they all are.
     invariant has_answers_before(rows, 0, later)
 
     for earlier in 0..later {
-      invariant rows.size == items.size and is_symmetric(rows)
       invariant has_answers_before(rows, earlier, later)
 
       if ask(items, earlier, later, are_compatible) {

@@ -102,7 +102,6 @@ pub fn times_listed(graph: Graph, query: Query, group: [Int]) -> Int {
   claim succeeds and result == 1
 
   listing = full_listing(graph, query)
-  prove qualifies(graph, query, group)
   prove every listed in listing { same_members(listed, group) == (listed == group) } by {
     same_when_ascending(listed, group)
   }
@@ -134,8 +133,6 @@ pub fn heaviest_and_listing(
 
     prove every listed in listing {
       listed.sum(item => weights[item]) == group_weight(listed, weights)
-    } by {
-      prove every item in listed { 0 <= item < weights.size }
     }
   }
 
