@@ -14,7 +14,9 @@
 4. Size bounds only filter. A group that's too large is skipped, and never cut down to fit.
 5. No qualifying group weighs more than the one that I'm told is heaviest.
 6. The same question always gets the same groups in the same order.
-7. My test is called once for each pair, up front, and never again.
+7. My test is called once for each pair, up front, and never again. If it fails, no further pair is
+   asked about.
+8. Two items are compatible exactly if my test said so.
 
 ## Other rules
 - A required position that has no item is refused even if other required members clash, and so are

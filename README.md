@@ -30,7 +30,7 @@ demo/main.stet is a longer example, which fills a timetable's slots.
 
 | Call | What it does |
 |-|-|
-| `Graph.of(items, test)` | Calls `test` once for each pair, with the earlier item first, and keeps the answers. The items can be of any type, and aren't kept. If `test` fails, so does this. |
+| `Graph.of(items, test)` | Calls `test` once for each pair, with the earlier item first, and keeps the answers. The items can be of any type, and aren't kept. If `test` fails, so does this, at once. |
 | `graph.item_count()`, `graph.are_compatible(a, b)` | Read the graph back, by position. |
 | `groups(graph, query)` | Returns a `Search`. Loop over it, or call `next()`, `first()`, `list()` or `count()`. It can be stored, and a copy carries on from the same place. |
 | `heaviest_group(graph, weights, query)` | Returns the `members` and `weight` of the heaviest group that `groups` would list, or none if there's no group. It takes a non-negative Int for each item. The total is an i128, so it can't overflow. |
@@ -64,18 +64,57 @@ These times are for random graphs, on one core.
 
 ## What's proved
 
-These hold for every graph and query. The claims are in cliques.stet and proved.stet, and their
-terms are in definitions.stet and heaviest.stet.
+The claims are in cliques.stet, graph.stet and proved.stet, and their terms are in definitions.stet
+and heaviest.stet. These hold for every graph and query.
 
 - In each listed group, every pair is compatible and no other item could join. The group has all the
   required members, is within the size bounds, and is in ascending order.
 - A search that's run to its end lists every such group exactly once.
-- `heaviest_group` returns such a group with its true weight, and no such group weighs more. It
-  returns none only if there's no such group.
-- `groups` and `heaviest_group` fail exactly when their arguments are bad in a way listed above.
-- Every call ends, and none panics, unless your own test does otherwise or memory runs out.
+- `heaviest_group` returns one of the listed groups with its true weight, and none of them weighs
+  more. It returns none only if the listing is empty.
+- `groups` and `heaviest_group` fail exactly when their arguments are bad in a way listed above, and
+  the `Problem` names something that's really wrong.
+- A search uses no clock, random numbers or other port, so its results depend only on its arguments.
+- The heaviest search puts the heaviest items first.
+- `Graph.of`, `groups`, `next` and `heaviest_group` always end and never panic, unless your own test
+  does otherwise or memory runs out.
 
-"Compatible" there means what the graph says. It's only tested that `Graph.of` calls your test once
-for each pair and records its answers. So are the repeatable order, which `Problem` you get, and that
-the search is lazy and prunes. The tests also compare the results with checking every subset, for all
-graphs of up to five items and random ones of up to ten.
+"Compatible" there means what the graph says, and the graph is tied to your test by these.
+
+- `Graph.of` asks about each pair exactly once, with the earlier item first, and the graph has the
+  answer that was given, both ways round.
+- It fails exactly when your test does, and asks about no pair after that.
+
+### Where the proofs stop
+
+- **Your own test.** A claim can't count a closure's calls, so those two count the calls of a
+  one-line helper that calls your test. It's proved that the graph then matches the items themselves
+  for a test that looks up pairs of Ints in any table. For other tests that's only tested, as it is
+  that your test is called no other way. `Graph.of` is generic, and is proved here for Ints and the
+  demo's courses.
+- **A program with `must not panic` or `must terminate` is rejected** if it got this package from
+  `stet add` and runs a search. Twelve guards and four loops are only safe because of the package's
+  claims, and Stet doesn't use an added package's claims for those two lines. The guards are still
+  checked at run time, and `stet add` mentions two of them and the loops. There are two ways through.
+  - Write `claim never panics` and `claim terminates` on your function that calls the package, and
+    `must only panic explicitly` for your own code. Begin a `for` over a search with
+    `decreases _rest.work_left()`. test/added.sh has an example.
+  - Or keep both lines, and copy the package's files into a restricted folder of your program, whose
+    claims Stet does use. test/vendored.sh shows how.
+- **`count()`** is std's, and isn't proved free of panics, since it would overflow at 2^63 groups.
+- **Time.** A search is proved to end, but nothing is proved about how long it takes.
+- **Bit sets.** The proofs assume the claims of Stet's `bitset`, which say nothing about counts. So
+  it's proved that no item has a higher count of compatible candidates than the pivot, and only
+  tested that the count is right and that the search branches on that pivot.
+
+## What's only tested
+
+- The order of the listing, which is compared with the textbook's recursive search with pivoting.
+- That a search does no work until a group is asked for, and none beyond that group.
+- That required members, size bounds and weights prune the search, on graphs that have far too many
+  groups to visit.
+- That a copy of a search carries on by itself, and the wording of each `Problem`.
+
+The tests also compare the results with checking every subset, for all graphs of up to five items and
+random ones of up to ten. test/large.stet runs graphs of up to 20,000 items. The figures for time and
+memory were measured by hand, and nothing checks them.
