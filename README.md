@@ -104,8 +104,8 @@ and heaviest.stet. These hold for every graph and query.
 - **`count()`** is std's, and isn't proved free of panics, since it would overflow at 2^63 groups.
 - **Time.** A search is proved to end, but nothing is proved about how long it takes.
 - **Bit sets.** The proofs assume the claims of Stet's `bitset`, which say nothing about counts. So
-  it's proved that no item has a higher count of compatible candidates than the pivot, and only
-  tested that the count is right and that the search branches on that pivot.
+  it's proved that no item that could join has a higher count of compatible candidates than the
+  pivot, and only tested that the count is right and that the search branches on that pivot.
 
 ## What's only tested
 
