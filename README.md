@@ -113,8 +113,9 @@ and heaviest.stet. These hold for every graph and query.
 - That a search does no work until a group is asked for, and none beyond that group.
 - That required members, size bounds and weights prune the search, on graphs that have far too many
   groups to visit.
+- The memory figures under "Time and memory", for groups of up to 500 items.
 - That a copy of a search carries on by itself, and the wording of each `Problem`.
 
 The tests also compare the results with checking every subset, for all graphs of up to five items and
-random ones of up to ten. test/large.stet runs graphs of up to 20,000 items. The figures for time and
-memory were measured by hand, and nothing checks them.
+random ones of up to ten. test/large.stet runs graphs of up to 20,000 items. The figures in the table
+of times were measured by hand, and nothing checks them.

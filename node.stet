@@ -87,6 +87,7 @@ pub fn Node.including(self, graph: Graph, candidate: Size) -> Node {
   }
 
   var child = copy self
+  child.members.reserve_exact(1)  // A push would double the list, in each node on the path.
   child.members.push(candidate)
   child.candidates.retain_all(graph.neighbors(candidate))
   child.excluded.retain_all(graph.neighbors(candidate))
