@@ -88,10 +88,10 @@ and heaviest.stet. These hold for every graph and query.
 ### Where the proofs stop
 
 - **Your own test.** A claim can't count a closure's calls, so those two count the calls of a
-  one-line helper that calls your test. It's proved that the graph then matches the items themselves
-  for a test that looks up pairs of Ints in any table. For other tests that's only tested, as it is
-  that your test is called no other way. `Graph.of` is generic, and is proved here for Ints and the
-  demo's courses.
+  one-line helper that calls your test. For a test that looks up pairs of Ints in any table, it's
+  also proved that the test is called exactly as often as that helper, and that the graph matches the
+  items themselves. For other tests those two things are only tested. `Graph.of` is generic, and is
+  proved here for Ints and the demo's courses.
 - **A program with `must not panic` or `must terminate` is rejected** if it got this package from
   `stet add` and runs a search. Twelve guards and four loops are only safe because of the package's
   claims, and Stet doesn't use an added package's claims for those two lines. The guards are still

@@ -48,8 +48,8 @@ pub fn Graph.of<T, E>(items: [T], are_compatible: fn(T, T) -> Bool fails E) -> G
   Graph { rows: Frozen.of(rows) }
 }
 
-// A claim can't name a closure's calls, so those of `Graph.of` name this one's. They wouldn't see a
-// call of the test that went round it.
+// A claim can't name a closure's calls, so those of `Graph.of` name this one's. proved.stet shows
+// that no call of the test goes round it.
 fn ask<T, E>(items: [T], earlier: Size, later: Size, test: fn(T, T) -> Bool fails E) -> Bool
     fails E {
   require earlier < later < items.size

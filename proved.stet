@@ -33,6 +33,19 @@ pub fn graph_of_answers(items: [Int], answers: Map<(Int, Int), Bool>) -> Graph f
   graph
 }
 
+// `Graph.of` claims that it calls `ask` once for each pair. This shows that it calls the test
+// itself just as often, so never twice in one `ask`, and never by another way.
+pub fn graph_by_counted_test(items: [Int], answers: Map<(Int, Int), Bool>) -> Graph
+    fails NoAnswerFor {
+  claim look_up.calls.size == graph_module.ask.calls.size
+
+  Graph.of(items, (a, b) => look_up(answers, a, b))
+}
+
+fn look_up(answers: Map<(Int, Int), Bool>, a: Int, b: Int) -> Bool fails NoAnswerFor {
+  answers.get((a, b)) else fail NoAnswerFor { a, b }
+}
+
 // A search that's run to its end lists each qualifying group exactly once, and nothing else.
 pub fn full_listing(graph: Graph, query: Query) -> List<List<Int>> {
   claim terminates
