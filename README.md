@@ -72,6 +72,7 @@ and heaviest.stet. These hold for every graph and query.
 - A search that's run to its end lists every such group exactly once.
 - `heaviest_group` returns one of the listed groups with its true weight, and none of them weighs
   more. It returns none only if the listing is empty.
+- If you leave the query out, every maximal group counts.
 - `groups` and `heaviest_group` fail exactly when their arguments are bad in a way listed above, and
   the `Problem` names something that's really wrong.
 - A search uses no clock, random numbers or other port, so its results depend only on its arguments.

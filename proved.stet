@@ -2,7 +2,7 @@
 // import it.
 
 import ./cliques { Graph, Query, WeightedGroup }
-import ./definitions { group_weight, qualifies, same_members }
+import ./definitions { group_weight, is_maximal, qualifies, same_members }
 import ./graph as graph_module
 import ./lemmas { same_when_ascending }
 
@@ -71,6 +71,23 @@ pub fn full_listing(graph: Graph, query: Query) -> List<List<Int>> {
 
     listing.push(search.next() else return listing)
   }
+}
+
+// The other claims are about a query that's given. If it's left out, every maximal group counts.
+pub fn without_a_query(graph: Graph, weights: [Int]) -> (cliques.Search, WeightedGroup?) {
+  claim fails == (weights.size != graph.item_count() or weights.any(weight => weight < 0))
+  claim if succeeds and result is (search, heaviest) {
+    every group: List<Int> {
+      if is_maximal(graph, group) {
+        qualifies(graph, search.query, group)
+          and search.times_left(group) == 1
+          and heaviest is some(best)
+          and group_weight(group, weights) <= best.weight
+      }
+    }
+  }
+
+  (cliques.groups(graph), cliques.heaviest_group(graph, weights))
 }
 
 // The rest of this file says what mustn't happen without the claims' own terms, in case one of
