@@ -116,6 +116,11 @@ pub fn Node.may_fit(self, graph: Graph, unit_weights: [Int], min_size: Int, max_
     min_size <= @members.size <= max_size
   }
 
+  // A node that's already at the maximum isn't searched further.
+  claim every item: Int {
+    if result and @candidates.has(item) { @members.size < max_size }
+  }
+
   // While a candidate could join, the members aren't maximal, so a group needs at least one more.
   smallest = @members.size + Int(@candidates.first_from(0) is not none)
   if max(smallest, min_size) > max_size { return false }
