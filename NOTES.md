@@ -21,6 +21,8 @@
 ## Other rules
 - A required position that has no item is refused even if other required members clash, and so are
   bad weights.
+- Of several faults, the `Problem` names a wrong count of weights, or else the first negative weight,
+  or else the first required position that has no item.
 - Bounds that no size can meet, such as a minimum above the maximum or a negative maximum, yield
   nothing, and aren't refused.
 - Items that are equal are still separate items.

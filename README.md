@@ -115,7 +115,8 @@ and heaviest.stet. These hold for every graph and query.
 - That required members, size bounds and weights prune the search, on graphs that have far too many
   groups to visit.
 - The memory figures under "Time and memory", for groups of up to 500 items.
-- That a copy of a search carries on by itself, and the wording of each `Problem`.
+- That a copy of a search carries on by itself.
+- The wording of each `Problem`, and which of several faults it names.
 
 The tests also compare the results with checking every subset, for all graphs of up to five items and
 random ones of up to ten. test/large.stet runs graphs of up to 20,000 items. The figures in the table

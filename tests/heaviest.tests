@@ -36,6 +36,13 @@ test "bad arguments are refused, even if no group would qualify" {
   expect cliques.heaviest_group(kite(), [1; 5], Query { required: [5] }) fails :no_such_item(5)
 }
 
+test "of several faults, a wrong count comes first, then a weight, then a required position" {
+  query = Query { required: [0, 7, -1, 9] }
+  expect cliques.heaviest_group(kite(), [1, -1], query) fails :wrong_weight_count(2, 5)
+  expect cliques.heaviest_group(kite(), [1, -1, 1, 1, 1], query) fails :negative_weight(1)
+  expect cliques.heaviest_group(kite(), [1; 5], query) fails :no_such_item(7)
+}
+
 expect "{Problem.negative_weight(2)}" == "the weight at position 2 is negative"
 expect "{Problem.wrong_weight_count(1, 5)}" == "got 1 weight for 5 items"
 
