@@ -6,6 +6,10 @@
   some other libraries list nothing. `min_size: 1` leaves it out.
 - **Are whole-number weights enough?** The spec only says "non-negative". Weights are Ints, because
   sums of floats depend on their order, and then "weighs as much as the best" has no exact meaning.
+- **Do groups of many thousands have to be quick?** The spec allows exponential time, so the search
+  looks at every item that could join for each pivot, and one group of n items takes n³ time.
+  Stopping at an item that goes with all the others would mend that case, but the proof that the
+  pivot is the best would be lost, since Stet's `bitset` has no claims about counts.
 
 ## Rules that must always hold
 1. In every group that I'm given, each pair goes together, and no other item could join.

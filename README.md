@@ -53,6 +53,9 @@ results.** A graph of n items takes up to about n²/8 bytes, or twice that with 
 Its searches share it, but `heaviest_group` makes a second one while it runs. A search on its way to
 a group of k items holds about kn/2 + 4k² bytes, and doesn't keep the groups that it has returned.
 
+A large group is slow even if it's the only one, since a pivot is chosen for each member. If all n
+items go together, the time grows as n³: about 5 s for 10,000 items, and a minute for 20,000.
+
 These times are for random graphs, on one core.
 
 | Items | Compatible pairs | Job | Time |
@@ -119,5 +122,5 @@ and heaviest.stet. These hold for every graph and query.
 - The wording of each `Problem`, and which of several faults it names.
 
 The tests also compare the results with checking every subset, for all graphs of up to five items and
-random ones of up to ten. test/large.stet runs graphs of up to 20,000 items. The figures in the table
-of times were measured by hand, and nothing checks them.
+random ones of up to ten. test/large.stet runs graphs of up to 20,000 items. The times were measured by
+hand, and nothing checks them.
