@@ -1,15 +1,9 @@
 # Notes
 
 ## Open questions
-- **Does a list of no items have a group?** The spec says that results agree with checking every
-  subset, and that check finds one maximal group, the empty one. So that's what is listed, though
-  some other libraries list nothing. `min_size: 1` leaves it out.
-- **Are whole-number weights enough?** The spec only says "non-negative". Weights are Ints, because
-  sums of floats depend on their order, and then "weighs as much as the best" has no exact meaning.
-- **Do groups of many thousands have to be quick?** The spec allows exponential time, so the search
-  looks at every item that could join for each pivot, and one group of n items takes n³ time.
-  Stopping at an item that goes with all the others would mend that case, but the proof that the
-  pivot is the best would be lost, since Stet's `bitset` has no claims about counts.
+- **May `Problem` gain cases?** The ticket has a timetable's bad limits and effort refused as bad
+  weights are, so they're three new cases of `Problem`. The other calls never give them, but a caller
+  that matches on every case needs three more arms, or an `else`.
 
 ## Rules that must always hold
 1. In every group that I'm given, each pair goes together, and no other item could join.
@@ -21,6 +15,12 @@
 7. My test is called once for each pair, up front, and never again. If it fails, no further pair is
    asked about.
 8. Two items are compatible exactly if my test said so.
+9. In a timetable, every item is in exactly one slot, with nothing that it clashes with, and with
+   everything that it must share with. No slot breaks a limit.
+10. No timetable has fewer slots than the floor that I'm given.
+11. I'm told that there's no timetable only if there really is none.
+12. The same question always gets the same timetable, and more effort never gives more slots.
+13. With no limit on effort, I get the fewest slots possible, and the floor equals their number.
 
 ## Other rules
 - A required position that has no item is refused even if other required members clash, and so are
@@ -32,3 +32,9 @@
 - Items that are equal are still separate items.
 - The heaviest group is a maximal one, so it includes members that weigh nothing. In a tie, it
   needn't be the one that's listed first.
+- Of several faults in a call for a timetable, the `Problem` names the weights as above, or else the
+  first position that has no item, or else the room limit, the weight limit or the effort, in that
+  order.
+- A position that has no item is refused even in a list of one that must share a slot.
+- An item that's too heavy by itself is named with all that it must share a slot with. A joined list
+  that breaks both limits is said to have too many items.
