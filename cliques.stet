@@ -1,5 +1,6 @@
 // Finds the groups of items in which every pair is compatible, and which no other item could join.
-// In graph theory, those are the maximal cliques.
+// In graph theory, those are the maximal cliques. It also makes timetables, which put each item in
+// one slot of compatible items.
 
 pub module
 
@@ -9,13 +10,20 @@ must terminate
 import ./definitions { is_missing, qualifies }
 import ./graph
 import ./heaviest
-import ./query
+import ./planner
+import ./puzzle { Puzzle }
+import ./query { check_weights }
+import ./rules
 import ./search
 
 pub type Graph = graph.Graph
+pub type NoTimetable = rules.NoTimetable
 pub type Problem = query.Problem
 pub type Query = query.Query
+pub type Rules = rules.Rules
 pub type Search = search.Search
+pub type Seats = rules.Seats
+pub type Timetable = planner.Timetable
 pub type WeightedGroup = heaviest.WeightedGroup
 
 // Starts a listing of the maximal groups that qualify. Each comes exactly once, and the order
@@ -54,17 +62,21 @@ pub fn heaviest_group(graph: Graph, weights: [Int], query: Query = Query {}) -> 
         and every at in 0..position { weights[at] >= 0 }
       :wrong_weight_count(given, needed) =>
         given == weights.size and needed == graph.item_count() and given != needed
+      else => false
     }
   }
 
   claim if succeeds { heaviest.is_heaviest(graph, weights, query, result) }
 
-  if weights.size != graph.item_count() {
-    fail :wrong_weight_count(weights.size, graph.item_count())
-  }
-
-  if weights.find_where(weight => weight < 0) is some(position) { fail :negative_weight(position) }
-
+  check_weights(weights, graph.item_count())
   query.check(graph.item_count())
   heaviest.find(graph, weights, query)
+}
+
+// Puts each item in exactly one slot. It fails with a `Problem` if the input is bad, and otherwise
+// with `NoTimetable` if the rules can't be kept.
+pub fn timetable(graph: Graph, rules: Rules = Rules {}) -> Timetable fails Problem | NoTimetable
+    uses nothing {
+  rules.check(graph.item_count())
+  planner.plan(Puzzle.new(graph, rules))
 }

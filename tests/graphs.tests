@@ -12,6 +12,13 @@ pub fn kite() -> Graph {
   graph_of(World { size: 5, pairs: Set.of([(0, 1), (0, 2), (1, 2), (2, 3)]) })
 }
 
+// The demo's five courses.
+pub fn courses() -> Graph {
+  graph_of(World { size: 5, pairs: Set.of([(0, 1), (0, 2), (1, 2), (1, 3), (2, 4)]) })
+}
+
+pub fn all_compatible(count: Int) -> Graph { Graph.of(numbers(count), (_, _) => true) }
+
 // Each item clashes with just the other two of its triple. That gives 3^count maximal groups, which
 // is the most that so many items can have (Moon and Moser, 1965).
 pub fn triples(count: Int) -> Graph { Graph.of(numbers(3 * count), (a, b) => a / 3 != b / 3) }

@@ -1,0 +1,38 @@
+// A timetable in the making. Its slots always keep the rules, but some blocks may still be waiting.
+
+import bitset { BitSet }
+import ./bundle { Bundle }
+import ./puzzle { Puzzle }
+
+pub type Draft { pub readonly slots: List<Bundle>, pub readonly waiting: BitSet }
+
+pub fn Draft.new(puzzle: Puzzle) -> Draft {
+  Draft { slots: [], waiting: BitSet.new().complement(puzzle.blocks.size) }
+}
+
+// Puts each block in the first slot that takes it, which always ends in a timetable.
+pub fn Draft.first_fit(puzzle: Puzzle, order: [Size]) -> Draft {
+  var draft = Draft.new(puzzle)
+  for block in order {
+    fitting = draft.slots.find_where(slot => slot.admits(puzzle.blocks[block], puzzle.rules))
+    draft.place(puzzle, block, fitting else draft.slots.size)
+  }
+
+  draft
+}
+
+// Puts a waiting block in a slot that admits it, or in a new one if `slot` is the number of slots.
+pub fn Draft.place(edit self, puzzle: Puzzle, block: Size, slot: Size) {
+  if slot == @slots.size {
+    @slots.push(puzzle.blocks[block])
+  } else {
+    @slots[slot].add(puzzle.blocks[block])
+  }
+
+  @waiting.remove(block)
+}
+
+// Each slot's positions in ascending order, with the slots in order of their first.
+pub fn Draft.sorted_slots(self) -> List<List<Int>> {
+  @slots.map(slot => slot.members.sorted()).sorted_by(members => members[0])
+}

@@ -1,0 +1,39 @@
+// What a caller can ask of a timetable, and why there may be none.
+
+import ./query { Problem, check_weights }
+
+// Says what a slot may hold. By default, that's any items that go together.
+pub data Rules {
+  // The most items in one slot.
+  rooms: Int = Int.max_value(),
+  seats: Seats? = none,
+}
+
+// A weight for each item, and the most that one slot may weigh.
+pub data Seats { weights: List<Int>, limit: Int }
+
+// Refuses rules that make no sense for this many items.
+internal fn Rules.check(self, item_count: Size) fails Problem {
+  if @seats is some(seats) { check_weights(seats.weights, item_count) }
+  if @rooms < 1 { fail :too_few_rooms(@rooms) }
+  if @max_weight() < 0 { fail :negative_weight_limit(@max_weight()) }
+}
+
+// Without seats, items weigh nothing, and so do slots.
+internal fn Rules.weight(self, item: Int) -> Int {
+  if @seats is some(seats) { seats.weights[item] } else { 0 }
+}
+
+internal fn Rules.max_weight(self) -> Int { @seats?.limit else 0 }
+
+// The rules make sense, but no timetable keeps them.
+pub type NoTimetable =
+  | too_heavy(List<Int>, Int)  // Items that can't fit in a slot, and the weight limit.
+
+NoTimetable is Shown {
+  fn text(self) -> Text {
+    match self {
+      :too_heavy(items, limit) => "a slot with {items} would break the weight limit of {limit}"
+    }
+  }
+}

@@ -1,0 +1,77 @@
+import cliques { NoTimetable, Problem, Rules, Seats }
+import random
+import ./graphs { all_compatible, courses, graph_of }
+import ./timetable_model { Question }
+
+fn course_seats(limit: Int) -> Seats { Seats { weights: [2, 1, 1, 4, 3], limit } }
+
+expect cliques.timetable(courses()).slots.size == 3
+expect cliques.timetable(all_compatible(0)).slots == []
+
+test "limits spread compatible items over more slots, and are inclusive" {
+  expect cliques.timetable(courses(), Rules { rooms: 1 }).slots == [[0], [1], [2], [3], [4]]
+  expect cliques.timetable(courses(), Rules { rooms: 2, seats: course_seats(4) }).slots
+    == [[0, 1], [2, 4], [3]]
+}
+
+test "items that weigh nothing fit within a limit of nothing" {
+  rules = Rules { seats: Seats { weights: [0; 6], limit: 0 } }
+  expect cliques.timetable(all_compatible(6), rules).slots == [[0, 1, 2, 3, 4, 5]]
+}
+
+test "totals don't overflow" {
+  rules = Rules { seats: Seats { weights: [1 << 62; 6], limit: Int.max_value() } }
+  expect cliques.timetable(all_compatible(6), rules).slots.size == 6
+}
+
+test "an item that's too heavy leaves no timetable" {
+  expect cliques.timetable(courses(), Rules { seats: course_seats(3) }) fails NoTimetable.too_heavy(
+    [3],
+    3,
+  )
+}
+
+expect "{NoTimetable.too_heavy([3], 2)}" == "a slot with [3] would break the weight limit of 2"
+
+test "bad limits and weights are refused, even if there's also no timetable" {
+  expect cliques.timetable(courses(), Rules {
+    rooms: 0,
+    seats: course_seats(3),
+  }) fails Problem.too_few_rooms(0)
+
+  expect cliques.timetable(courses(), Rules {
+    seats: course_seats(-1),
+  }) fails Problem.negative_weight_limit(-1)
+
+  expect cliques.timetable(courses(), Rules {
+    seats: Seats { weights: [9; 4], limit: 3 },
+  }) fails Problem.wrong_weight_count(4, 5)
+
+  expect cliques.timetable(courses(), Rules {
+    seats: Seats { weights: [], limit: 3 },
+  }) fails Problem.wrong_weight_count(0, 5)
+
+  expect cliques.timetable(courses(), Rules {
+    seats: Seats { weights: [9, -1, 1, 1, 1], limit: 3 },
+  }) fails Problem.negative_weight(1)
+}
+
+expect "{Problem.too_few_rooms(0)}" == "the room limit is 0, but has to be at least 1"
+expect "{Problem.negative_weight_limit(-1)}" == "the weight limit is -1, but can't be negative"
+
+fn check_answer(question: Question) {
+  fewest = question.fewest_slots()
+  timetable = cliques.timetable(graph_of(question.world), question.rules) catch NoTimetable(why) {
+    expect fewest is none
+    :too_heavy(items, limit) = why
+    expect question.is_too_heavy(items) and limit == question.rules.seats?.limit
+    return
+  }
+
+  expect question.is_timetable(timetable.slots)
+}
+
+test "random questions agree with trying every split" (seed: u64) {
+  var rng = random.new(seed)
+  check_answer(Question.random(rng.below(9), edit rng))
+}
