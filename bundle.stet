@@ -2,7 +2,7 @@
 
 import bitset { BitSet }
 import ./graph { Graph }
-import ./rules { Rules }
+import ./rules { NoTimetable, Rules }
 
 pub type Bundle {
   pub readonly members: List<Int>,
@@ -11,8 +11,18 @@ pub type Bundle {
   pub readonly weight: Int,
 }
 
-pub fn Bundle.of(graph: Graph, item: Size, weight: Int) -> Bundle {
-  Bundle { members: [item], candidates: graph.neighbors(item), weight }
+// Bundles items that are known to go together, or says which limit they break.
+pub fn Bundle.of(graph: Graph, rules: Rules, members: [Int]) -> Bundle fails NoTimetable {
+  if members.size > rules.rooms { fail :too_many(members, rules.rooms) }
+
+  var candidates = copy graph.neighbors(members[0]), weight: i128 = 0
+  for item in members {
+    candidates.retain_all(graph.neighbors(item))
+    weight += rules.weight(item)
+  }
+
+  if weight > rules.max_weight() { fail :too_heavy(members, rules.max_weight()) }
+  Bundle { members, candidates, weight: Int(weight) }
 }
 
 // Whether one slot may hold both bundles.

@@ -2,9 +2,10 @@
 
 import ./bundle { Bundle }
 import ./graph { Graph }
+import ./joining { Joining }
 import ./rules { NoTimetable, Rules }
 
-// A block is what gets placed, and fits in a slot by itself. Each item is one.
+// A block is a joined list or a single item. It's placed as a whole, and fits in a slot by itself.
 pub type Puzzle {
   pub readonly graph: Graph,
   pub readonly rules: Rules,
@@ -12,13 +13,24 @@ pub type Puzzle {
 }
 
 pub fn Puzzle.new(graph: Graph, rules: Rules) -> Puzzle fails NoTimetable {
-  var blocks = List<Bundle>()
-  for item in 0..graph.item_count() {
-    if rules.weight(item) > rules.max_weight() { fail :too_heavy([item], rules.max_weight()) }
-    blocks.push(Bundle.of(graph, item, rules.weight(item)))
-  }
+  joining = Joining.of(graph.item_count(), rules.together)
 
+  // A clash in any list is named before a broken limit is.
+  for list in joining.lists { check_compatible(graph, list) }
+
+  var blocks = List<Bundle>()
+  for list in joining.lists { blocks.push(Bundle.of(graph, rules, list)) }
   Puzzle { graph, rules, blocks }
+}
+
+fn check_compatible(graph: Graph, items: [Int]) fails NoTimetable {
+  for later in 0..items.size {
+    for earlier in 0..later {
+      if not graph.are_compatible(items[later], items[earlier]) {
+        fail :clash(items[earlier], items[later])
+      }
+    }
+  }
 }
 
 // The blocks, starting with those that go with the fewest items, and of those the heaviest.

@@ -12,7 +12,11 @@ pub data Query {
 
 // Refuses a query that names an item beyond the first `item_count`.
 internal fn Query.check(self, item_count: Size) fails Problem {
-  for position in @required {
+  check_positions(@required, item_count)
+}
+
+internal fn check_positions(positions: [Int], item_count: Size) fails Problem {
+  for position in positions {
     if not (0 <= position < item_count) { fail :no_such_item(position) }
   }
 }

@@ -1,12 +1,15 @@
 // What a caller can ask of a timetable, and why there may be none.
 
-import ./query { Problem, check_weights }
+import ./query { Problem, check_positions, check_weights }
 
 // Says what a slot may hold. By default, that's any items that go together.
 pub data Rules {
   // The most items in one slot.
   rooms: Int = Int.max_value(),
   seats: Seats? = none,
+  // Lists of the positions of items that must share a slot. Lists with an item in common are
+  // joined.
+  together: List<List<Int>> = [],
 }
 
 // A weight for each item, and the most that one slot may weigh.
@@ -15,6 +18,7 @@ pub data Seats { weights: List<Int>, limit: Int }
 // Refuses rules that make no sense for this many items.
 internal fn Rules.check(self, item_count: Size) fails Problem {
   if @seats is some(seats) { check_weights(seats.weights, item_count) }
+  for list in @together { check_positions(list, item_count) }
   if @rooms < 1 { fail :too_few_rooms(@rooms) }
   if @max_weight() < 0 { fail :negative_weight_limit(@max_weight()) }
 }
@@ -28,11 +32,15 @@ internal fn Rules.max_weight(self) -> Int { @seats?.limit else 0 }
 
 // The rules make sense, but no timetable keeps them.
 pub type NoTimetable =
-  | too_heavy(List<Int>, Int)  // Items that can't fit in a slot, and the weight limit.
+  | clash(Int, Int)            // Two items that must share a slot, with the earlier one first.
+  | too_many(List<Int>, Int)   // A whole joined list in ascending order, and the room limit.
+  | too_heavy(List<Int>, Int)  // The same or a single item, and the weight limit.
 
 NoTimetable is Shown {
   fn text(self) -> Text {
     match self {
+      :clash(a, b) => "the items at positions {a} and {b} must share a slot, but clash"
+      :too_many(items, limit) => "a slot with {items} would break the room limit of {limit}"
       :too_heavy(items, limit) => "a slot with {items} would break the weight limit of {limit}"
     }
   }

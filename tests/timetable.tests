@@ -59,12 +59,25 @@ test "bad limits and weights are refused, even if there's also no timetable" {
 expect "{Problem.too_few_rooms(0)}" == "the room limit is 0, but has to be at least 1"
 expect "{Problem.negative_weight_limit(-1)}" == "the weight limit is -1, but can't be negative"
 
+fn is_right_reason(question: Question, why: NoTimetable) -> Bool {
+  match why {
+    :clash(a, b) => question.must_share_but_clash(a, b)
+    :too_many(items, limit) => not question.has_forced_clash()
+      and items == question.joined_with(items[0])
+      and items.size > limit
+      and limit == question.rules.rooms
+    :too_heavy(items, limit) => not question.has_forced_clash()
+      and items == question.joined_with(items[0])
+      and question.is_too_heavy(items)
+      and limit == question.rules.seats?.limit
+  }
+}
+
 fn check_answer(question: Question) {
   fewest = question.fewest_slots()
   timetable = cliques.timetable(graph_of(question.world), question.rules) catch NoTimetable(why) {
     expect fewest is none
-    :too_heavy(items, limit) = why
-    expect question.is_too_heavy(items) and limit == question.rules.seats?.limit
+    expect is_right_reason(question, why)
     return
   }
 

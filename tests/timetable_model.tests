@@ -17,6 +17,12 @@ pub fn Question.random(size: Int, edit rng: random.Rng) -> Question {
     rules.seats = Seats { weights: List.filled_by(size, _ => Int(rng.below(heaviest + 1))), limit }
   }
 
+  if size > 0 and rng.below(2) == 0 {
+    rules.together = List.filled_by(1 + rng.below(4), _ => {
+      List.filled_by(rng.below(4), _ => Int(rng.below(size)))
+    })
+  }
+
   Question { world, rules }
 }
 
@@ -34,6 +40,29 @@ pub fn Question.is_timetable(self, slots: [List<Int>]) -> Bool {
   slots.flat_map(slot => slot).sorted() == @world.items()
     and slots.all(slot => not slot.is_empty() and slot.is_sorted() and @fits(slot))
     and slots.map(slot => slot[0]).is_sorted()
+    and @rules.together.all(list => {
+      list.is_empty() or slots.any(slot => list.all(item => slot.has(item)))
+    })
+}
+
+// The item and all that it must share a slot with, in ascending order.
+pub fn Question.joined_with(self, item: Int) -> List<Int> {
+  var joined = Set.of([item])
+  for _ in @rules.together {
+    for list in @rules.together {
+      if list.any(other => joined.has(other)) { joined.extend(list) }
+    }
+  }
+
+  joined.keys().sorted()
+}
+
+pub fn Question.must_share_but_clash(self, a: Int, b: Int) -> Bool {
+  a < b and @joined_with(a).has(b) and not @world.go_together(a, b)
+}
+
+pub fn Question.has_forced_clash(self) -> Bool {
+  @world.items().any(a => @world.items().any(b => @must_share_but_clash(a, b)))
 }
 
 // Tries every way to split the items into slots, and returns none if none of them is a timetable.
