@@ -1,4 +1,4 @@
-import cliques { NoTimetable, Problem, Rules, Seats }
+import cliques { NoTimetable, Problem, Rules, Seats, Timetable }
 import random
 import ./graphs { all_compatible, courses, graph_of }
 import ./timetable_model { Question }
@@ -6,7 +6,7 @@ import ./timetable_model { Question }
 fn course_seats(limit: Int) -> Seats { Seats { weights: [2, 1, 1, 4, 3], limit } }
 
 expect cliques.timetable(courses()).slots.size == 3
-expect cliques.timetable(all_compatible(0)).slots == []
+expect cliques.timetable(all_compatible(0)) == Timetable { slots: [], floor: 0 }
 
 test "limits spread compatible items over more slots, and are inclusive" {
   expect cliques.timetable(courses(), Rules { rooms: 1 }).slots == [[0], [1], [2], [3], [4]]
@@ -82,6 +82,7 @@ fn check_answer(question: Question) {
   }
 
   expect question.is_timetable(timetable.slots)
+  expect fewest is some(count) and question.promised_floor() <= timetable.floor <= count
 }
 
 test "random questions agree with trying every split" (seed: u64) {

@@ -65,6 +65,19 @@ pub fn Question.has_forced_clash(self) -> Bool {
   @world.items().any(a => @world.items().any(b => @must_share_but_clash(a, b)))
 }
 
+// The least floor that a timetable may come with.
+pub fn Question.promised_floor(self) -> Int {
+  items = @world.items()
+  has_clash = items.any(a => items.any(b => a != b and not @world.go_together(a, b)))
+  var floor = if has_clash { 2 } else { 0 }
+  while i128(floor) * @rules.rooms < items.size { floor += 1 }
+  if @rules.seats is some(seats) and seats.limit > 0 {
+    while i128(floor) * seats.limit < weight_of(items, seats.weights) { floor += 1 }
+  }
+
+  floor
+}
+
 // Tries every way to split the items into slots, and returns none if none of them is a timetable.
 pub fn Question.fewest_slots(self) -> Int? { @fewest_from([], 0) }
 
