@@ -16,6 +16,7 @@ import ./query { check_weights }
 import ./rules
 import ./search
 
+pub type Effort = planner.Effort
 pub type Graph = graph.Graph
 pub type NoTimetable = rules.NoTimetable
 pub type Problem = query.Problem
@@ -73,10 +74,15 @@ pub fn heaviest_group(graph: Graph, weights: [Int], query: Query = Query {}) -> 
   heaviest.find(graph, weights, query)
 }
 
-// Puts each item in exactly one slot. It fails with a `Problem` if the input is bad, and otherwise
-// with `NoTimetable` if the rules can't be kept.
-pub fn timetable(graph: Graph, rules: Rules = Rules {}) -> Timetable fails Problem | NoTimetable
-    uses nothing {
+// Puts each item in exactly one slot, using as few slots as it can find with the effort. The same
+// arguments always get the same timetable. It fails with a `Problem` if the input is bad, and
+// otherwise with `NoTimetable` if the rules can't be kept.
+pub fn timetable(
+  graph: Graph,
+  rules: Rules = Rules {},
+  effort: Effort = :up_to(planner.default_effort),
+) -> Timetable fails Problem | NoTimetable uses nothing {
   rules.check(graph.item_count())
-  planner.plan(Puzzle.new(graph, rules))
+  effort.check()
+  planner.plan(Puzzle.new(graph, rules), effort)
 }

@@ -4,7 +4,8 @@ import bitset { BitSet }
 import ./bundle { Bundle }
 import ./puzzle { Puzzle }
 
-pub type Draft { pub readonly slots: List<Bundle>, pub readonly waiting: BitSet }
+// The slots are frozen so that a copy of the draft shares those that it doesn't change.
+pub type Draft { pub readonly slots: List<Frozen<Bundle>>, pub readonly waiting: BitSet }
 
 pub fn Draft.new(puzzle: Puzzle) -> Draft {
   Draft { slots: [], waiting: BitSet.new().complement(puzzle.blocks.size) }
@@ -21,12 +22,16 @@ pub fn Draft.first_fit(puzzle: Puzzle, order: [Size]) -> Draft {
   draft
 }
 
-// Puts a waiting block in a slot that admits it, or in a new one if `slot` is the number of slots.
+// The position after the last slot stands for a new one, which takes any block.
+pub fn Draft.can_place(self, puzzle: Puzzle, block: Size, slot: Size) -> Bool {
+  slot == @slots.size or @slots[slot].admits(puzzle.blocks[block], puzzle.rules)
+}
+
 pub fn Draft.place(edit self, puzzle: Puzzle, block: Size, slot: Size) {
   if slot == @slots.size {
-    @slots.push(puzzle.blocks[block])
+    @slots.push(Frozen.of(puzzle.blocks[block]))
   } else {
-    @slots[slot].add(puzzle.blocks[block])
+    @slots[slot].edit_value(bundle => bundle.add(puzzle.blocks[block]))
   }
 
   @waiting.remove(block)

@@ -33,6 +33,7 @@ pub type Problem =
   | wrong_weight_count(Int, Int)  // How many weights there are, and how many items.
   | too_few_rooms(Int)            // A timetable's room limit, which is below one.
   | negative_weight_limit(Int)    // A timetable's weight limit.
+  | negative_effort(Int)          // A timetable's effort.
 
 Problem is Shown {
   fn text(self) -> Text {
@@ -43,6 +44,7 @@ Problem is Shown {
         "got {weights.with_noun("weight", "weights")} for {items.with_noun("item", "items")}"
       :too_few_rooms(limit) => "the room limit is {limit}, but has to be at least 1"
       :negative_weight_limit(limit) => "the weight limit is {limit}, but can't be negative"
+      :negative_effort(effort) => "the effort is {effort}, but can't be negative"
     }
   }
 }

@@ -4,7 +4,9 @@ import cliques { Graph, Rules, Seats }
 import ./graphs { all_compatible, triples }
 import ./model { numbers }
 
-fn floor_of(graph: Graph, rules: Rules = Rules {}) -> Int { cliques.timetable(graph, rules).floor }
+fn floor_of(graph: Graph, rules: Rules = Rules {}) -> Int {
+  cliques.timetable(graph, rules, :up_to(0)).floor
+}
 
 expect floor_of(all_compatible(7)) == 1
 expect floor_of(all_compatible(7), Rules { rooms: 3 }) == 3

@@ -1,17 +1,23 @@
 import cliques { NoTimetable, Problem, Rules, Seats, Timetable }
 import random
 import ./graphs { all_compatible, courses, graph_of }
+import ./model { World }
 import ./timetable_model { Question }
 
 fn course_seats(limit: Int) -> Seats { Seats { weights: [2, 1, 1, 4, 3], limit } }
 
-expect cliques.timetable(courses()).slots.size == 3
+test "the demo's courses need three slots" {
+  timetable = cliques.timetable(courses(), effort: :unlimited)
+  expect timetable.slots.size == 3 and timetable.floor == 3
+}
+
 expect cliques.timetable(all_compatible(0)) == Timetable { slots: [], floor: 0 }
 
 test "limits spread compatible items over more slots, and are inclusive" {
-  expect cliques.timetable(courses(), Rules { rooms: 1 }).slots == [[0], [1], [2], [3], [4]]
-  expect cliques.timetable(courses(), Rules { rooms: 2, seats: course_seats(4) }).slots
-    == [[0, 1], [2, 4], [3]]
+  expect cliques.timetable(courses(), Rules { rooms: 1 }, :unlimited)
+    == Timetable { slots: [[0], [1], [2], [3], [4]], floor: 5 }
+  expect cliques.timetable(courses(), Rules { rooms: 2, seats: course_seats(4) }, :unlimited)
+    == Timetable { slots: [[0, 1], [2, 4], [3]], floor: 3 }
 }
 
 test "items that weigh nothing fit within a limit of nothing" {
@@ -21,7 +27,8 @@ test "items that weigh nothing fit within a limit of nothing" {
 
 test "totals don't overflow" {
   rules = Rules { seats: Seats { weights: [1 << 62; 6], limit: Int.max_value() } }
-  expect cliques.timetable(all_compatible(6), rules).slots.size == 6
+  timetable = cliques.timetable(all_compatible(6), rules, :unlimited)
+  expect timetable.slots.size == 6 and timetable.floor == 6
 }
 
 test "an item that's too heavy leaves no timetable" {
@@ -56,6 +63,33 @@ test "bad limits and weights are refused, even if there's also no timetable" {
   }) fails Problem.negative_weight(1)
 }
 
+test "of several faults, weights come first, then positions, rooms, the weight limit and effort" {
+  seats = course_seats(-1)
+  rules = Rules { rooms: 0, seats, together: [[0, 3], [7, -1]] }
+  expect cliques.timetable(courses(), Rules {
+    ..rules,
+    seats: Seats { ..seats, weights: [-1; 5] },
+  }) fails Problem.negative_weight(0)
+
+  expect cliques.timetable(courses(), rules, :up_to(-1)) fails Problem.no_such_item(7)
+  expect cliques.timetable(
+    courses(),
+    Rules { rooms: 0, seats },
+    :up_to(-1),
+  ) fails Problem.too_few_rooms(0)
+  expect cliques.timetable(
+    courses(),
+    Rules { seats },
+    :up_to(-1),
+  ) fails Problem.negative_weight_limit(-1)
+  expect cliques.timetable(
+    courses(),
+    Rules { together: [[0, 3]] },
+    :up_to(-1),
+  ) fails Problem.negative_effort(-1)
+}
+
+expect "{Problem.negative_effort(-1)}" == "the effort is -1, but can't be negative"
 expect "{Problem.too_few_rooms(0)}" == "the room limit is 0, but has to be at least 1"
 expect "{Problem.negative_weight_limit(-1)}" == "the weight limit is -1, but can't be negative"
 
@@ -75,14 +109,24 @@ fn is_right_reason(question: Question, why: NoTimetable) -> Bool {
 
 fn check_answer(question: Question) {
   fewest = question.fewest_slots()
-  timetable = cliques.timetable(graph_of(question.world), question.rules) catch NoTimetable(why) {
+  graph = graph_of(question.world)
+  quick = cliques.timetable(graph, question.rules, :up_to(0)) catch NoTimetable(why) {
     expect fewest is none
     expect is_right_reason(question, why)
     return
   }
 
-  expect question.is_timetable(timetable.slots)
-  expect fewest is some(count) and question.promised_floor() <= timetable.floor <= count
+  expect question.is_timetable(quick.slots)
+  expect fewest is some(count) and question.promised_floor() <= quick.floor <= count
+
+  shortest = cliques.timetable(graph, question.rules, :unlimited)
+  expect question.is_timetable(shortest.slots)
+  expect shortest.slots.size == fewest and shortest.floor == fewest
+}
+
+test "every graph of up to five items agrees with trying every split" {
+  rooms = each(2, 3, 5)
+  for world in World.all(each(0..=5)) { check_answer(Question { world, rules: Rules { rooms } }) }
 }
 
 test "random questions agree with trying every split" (seed: u64) {

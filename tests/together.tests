@@ -1,9 +1,9 @@
-import cliques { NoTimetable, Problem, Rules, Seats }
+import cliques { NoTimetable, Problem, Rules, Seats, Timetable }
 import ./graphs { all_compatible, courses }
 
 test "lists with an item in common are joined" {
-  expect cliques.timetable(courses(), Rules { together: [[0, 1], [2, 1]] }).slots
-    == [[0, 1, 2], [3], [4]]
+  expect cliques.timetable(courses(), Rules { together: [[0, 1], [2, 1]] }, :unlimited)
+    == Timetable { slots: [[0, 1, 2], [3], [4]], floor: 3 }
 }
 
 test "a later list can join two earlier ones" {

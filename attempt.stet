@@ -1,0 +1,63 @@
+// Looks for a timetable within some number of slots by trying every way, so that if it finds none,
+// there is none. It works depth first, and always places the block that has the fewest choices.
+
+import ./draft { Draft }
+import ./puzzle { Puzzle }
+
+// A placement that's still to try.
+type Branch { draft: Frozen<Draft>, block: Size, slot: Size }
+
+pub type Attempt {
+  pub readonly max_slots: Int,
+  // The blocks. Of those with equally few choices, the earliest here is placed first.
+  order: List<Size>,
+  current: Frozen<Draft>,
+  untried: List<Branch>,
+}
+
+pub type Progress = unfinished | found(Draft) | impossible
+
+pub fn Attempt.new(puzzle: Puzzle, max_slots: Int, take order: List<Size>) -> Attempt {
+  Attempt { max_slots, order, current: Frozen.of(Draft.new(puzzle)), untried: [] }
+}
+
+// About how much work the next step is, which is to compare each waiting block with each slot.
+pub fn Attempt.step_cost(self, puzzle: Puzzle) -> i128 {
+  i128(@current.waiting.count()) * @current.slots.size + puzzle.graph.item_count()
+}
+
+// Places one block, after going back to the latest untried branch if this is a dead end.
+pub fn Attempt.step(edit self, puzzle: Puzzle) -> Progress {
+  block = most_constrained(puzzle, @current.value, @order) else return :found(@current.value)
+
+  // New slots are all alike, so only one is tried.
+  for slot in reverse 0..min(@current.slots.size + 1, @max_slots) {
+    if @current.value.can_place(puzzle, block, slot) {
+      @untried.push(Branch { draft: @current, block, slot })
+    }
+  }
+
+  branch = @untried.pop() else return :impossible
+  var next = copy branch.draft.value
+  next.place(puzzle, branch.block, branch.slot)
+  @current = Frozen.of(next)
+  :unfinished
+}
+
+// The waiting block that the fewest slots admit, or none if no block is waiting.
+fn most_constrained(puzzle: Puzzle, draft: Draft, order: [Size]) -> Size? {
+  var chosen: Size? = none, fewest = Int.max_value()
+  for block in order {
+    if not draft.waiting.has(block) { continue }
+
+    var choices = 0
+    for slot in draft.slots {
+      if choices == fewest { break }
+      choices += Int(slot.admits(puzzle.blocks[block], puzzle.rules))
+    }
+
+    if choices < fewest { (chosen, fewest) = (block, choices) }
+  }
+
+  chosen
+}
