@@ -28,8 +28,12 @@ pub fn Bundle.of(graph: Graph, rules: Rules, members: [Int]) -> Bundle fails NoT
 // Whether one slot may hold both bundles.
 pub fn Bundle.admits(self, other: Bundle, rules: Rules) -> Bool {
   @members.size + other.members.size <= rules.rooms
-    and other.members.all(item => @candidates.has(item))
     and i128(@weight) + other.weight <= rules.max_weight()
+    and @goes_with(other)
+}
+
+pub fn Bundle.goes_with(self, other: Bundle) -> Bool {
+  other.members.all(item => @candidates.has(item))
 }
 
 pub fn Bundle.add(edit self, other: Bundle) {

@@ -37,6 +37,12 @@ pub fn Draft.place(edit self, puzzle: Puzzle, block: Size, slot: Size) {
   @waiting.remove(block)
 }
 
+// Sends the slot's blocks back to wait. The last slot takes its position.
+pub fn Draft.remove_slot(edit self, puzzle: Puzzle, slot: Size) {
+  removed = @slots.swap_remove(slot)
+  for item in removed.members { @waiting.add(puzzle.block_of[item]) }
+}
+
 // Each slot's positions in ascending order, with the slots in order of their first.
 pub fn Draft.sorted_slots(self) -> List<List<Int>> {
   @slots.map(slot => slot.members.sorted()).sorted_by(members => members[0])

@@ -1,10 +1,11 @@
-// Makes a timetable by first fit, and then closes the gap between it and the floor.
+// Makes a timetable by first fit, and then closes the gap between it and the floor from both sides.
 
 import ./attempt { Attempt }
 import ./draft { Draft }
 import ./floors { quick_floor }
 import ./puzzle { Puzzle }
 import ./query { Problem }
+import ./repair { Repair }
 
 pub data Timetable {
   // Each slot's positions in ascending order, with the slots in order of their first.
@@ -17,7 +18,7 @@ pub data Timetable {
 // slot.
 pub type Effort = up_to(Int) | unlimited
 
-pub const default_effort = 200_000_000
+pub const default_effort = 50_000_000
 
 internal fn Effort.check(self) fails Problem {
   if self is :up_to(units) and units < 0 { fail :negative_effort(units) }
@@ -48,22 +49,40 @@ type Planner {
   floor: Int,
   // Looks for a timetable that meets the floor. If there's none, the floor rises.
   attempt: Attempt,
+  // Looks for a timetable that beats the best by one slot.
+  repair: Repair,
+  // The two share the work evenly. This is how much more of it the attempt has had.
+  repair_credit: i128 = 0,
 }
 
 fn Planner.new(puzzle: Puzzle) -> Planner {
   order = puzzle.hardest_first()
   floor = quick_floor(puzzle, order)
+  best = Draft.first_fit(puzzle, order)
   Planner {
     order,
-    best: Draft.first_fit(puzzle, order),
+    best,
     floor,
     attempt: Attempt.new(puzzle, floor, order),
+    repair: Repair.new(puzzle, best),
   }
 }
 
-fn Planner.step_cost(self, puzzle: Puzzle) -> i128 { @attempt.step_cost(puzzle) + step_overhead }
+fn Planner.step_cost(self, puzzle: Puzzle) -> i128 {
+  step_overhead
+    + if @repair_credit > 0 { Repair.step_cost(puzzle) } else { @attempt.step_cost(puzzle) }
+}
 
 fn Planner.step(edit self, puzzle: Puzzle) {
+  cost = @step_cost(puzzle)
+  if @repair_credit > 0 {
+    @repair_credit -= cost
+    @best = @repair.step(puzzle) else return
+    @repair = Repair.new(puzzle, @best)
+    return
+  }
+
+  @repair_credit += cost
   match @attempt.step(puzzle) {
     :unfinished => {}
     :found(draft) => @best = draft

@@ -10,6 +10,7 @@ pub type Puzzle {
   pub readonly graph: Graph,
   pub readonly rules: Rules,
   pub readonly blocks: List<Bundle>,
+  pub readonly block_of: List<Size>,
 }
 
 pub fn Puzzle.new(graph: Graph, rules: Rules) -> Puzzle fails NoTimetable {
@@ -20,7 +21,7 @@ pub fn Puzzle.new(graph: Graph, rules: Rules) -> Puzzle fails NoTimetable {
 
   var blocks = List<Bundle>()
   for list in joining.lists { blocks.push(Bundle.of(graph, rules, list)) }
-  Puzzle { graph, rules, blocks }
+  Puzzle { graph, rules, blocks, block_of: joining.list_of }
 }
 
 fn check_compatible(graph: Graph, items: [Int]) fails NoTimetable {
@@ -38,4 +39,14 @@ pub fn Puzzle.hardest_first(self) -> List<Size> {
   List
     .filled_by(@blocks.size, block => Size(block))
     .sorted_by(block => (@blocks[block].candidates.count(), -i128(@blocks[block].weight)))
+}
+
+// The block whose first member this item is, if any.
+pub fn Puzzle.block_led_by(self, item: Int) -> Size? {
+  block = @block_of[item]
+  if @blocks[block].members[0] == item { block } else { none }
+}
+
+pub fn Puzzle.blocks_in(self, slot: Bundle) -> List<Size> {
+  slot.members.filter_map(item => @block_led_by(item))
 }

@@ -1,0 +1,72 @@
+// Looks for a timetable with one slot fewer than a known one. It removes a slot, and forces each
+// waiting block into another, whose members it may evict. A block costs more to evict each time, so
+// the hard ones come to stay, and the easy ones move round them. This often succeeds long before an
+// `Attempt` would, but can never show that there's no such timetable.
+
+import ./bundle { Bundle }
+import ./draft { Draft }
+import ./puzzle { Puzzle }
+
+pub type Repair {
+  draft: Draft,
+  // What it costs to evict each block. These only guide the search, so rounding does no harm.
+  prices: List<F64>,
+  // The waiting blocks take turns, starting from this one.
+  next_block: Int,
+}
+
+pub fn Repair.new(puzzle: Puzzle, take draft: Draft) -> Repair {
+  if draft.slots.find_min_by(slot => slot.members.size) is some(smallest) {
+    draft.remove_slot(puzzle, smallest)
+  }
+
+  Repair { draft, prices: List.filled(puzzle.blocks.size, 1.0), next_block: 0 }
+}
+
+// About how much work a step is, which is to compare one block with each item.
+pub fn Repair.step_cost(puzzle: Puzzle) -> Int { puzzle.graph.item_count() }
+
+// Places one block, and returns the draft if no other is then waiting.
+pub fn Repair.step(edit self, puzzle: Puzzle) -> Draft? {
+  block =
+    @draft.waiting.first_from(@next_block) else @draft.waiting.first_from(0) else return @draft
+  @next_block = block + 1
+  slot = try @draft.slots.find_min_by(slot => eviction_cost(puzzle, slot.value, block, @prices))
+
+  // The slot is made again, with the newcomer first and then whichever blocks still fit.
+  residents = puzzle.blocks_in(@draft.slots[slot].value)
+  @draft.remove_slot(puzzle, slot)
+  remade = @draft.slots.size
+  @draft.place(puzzle, block, remade)
+  for resident in residents {
+    if @draft.can_place(puzzle, resident, remade) {
+      @draft.place(puzzle, resident, remade)
+    } else {
+      @prices[resident] += 1.0
+    }
+  }
+
+  none
+}
+
+// The price of the blocks that would leave the slot if it were made again for this one.
+fn eviction_cost(puzzle: Puzzle, slot: Bundle, block: Size, prices: [F64]) -> F64 {
+  newcomer = puzzle.blocks[block]
+  var cost = 0.0
+  var rooms_left = puzzle.rules.rooms - newcomer.members.size
+  var weight_left = puzzle.rules.max_weight() - newcomer.weight
+  for item in slot.members {
+    resident = puzzle.block_led_by(item) else continue
+    bundle = puzzle.blocks[resident]
+    if bundle.members.size <= rooms_left
+        and bundle.weight <= weight_left
+        and newcomer.goes_with(bundle) {
+      rooms_left -= bundle.members.size
+      weight_left -= bundle.weight
+    } else {
+      cost += prices[resident]
+    }
+  }
+
+  cost
+}
