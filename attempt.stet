@@ -13,12 +13,20 @@ pub type Attempt {
   order: List<Size>,
   current: Frozen<Draft>,
   untried: List<Branch>,
+  // How often each block has had nowhere to go. This only guides the search.
+  blame: List<F64>,
+  // How many dead ends it takes to start again, and how many of those are left.
+  patience: Int = first_patience,
+  patience_left: Int = first_patience,
 }
+
+const first_patience = 100
 
 pub type Progress = unfinished | found(Draft) | impossible
 
 pub fn Attempt.new(puzzle: Puzzle, max_slots: Int, take order: List<Size>) -> Attempt {
-  Attempt { max_slots, order, current: Frozen.of(Draft.new(puzzle)), untried: [] }
+  blame = List.filled(puzzle.blocks.size, 0.0)
+  Attempt { max_slots, order, current: Frozen.of(Draft.new(puzzle)), untried: [], blame }
 }
 
 // About how much work the next step is, which is to compare each waiting block with each slot.
@@ -31,17 +39,35 @@ pub fn Attempt.step(edit self, puzzle: Puzzle) -> Progress {
   block = most_constrained(puzzle, @current.value, @order) else return :found(@current.value)
 
   // New slots are all alike, so only one is tried.
+  untried_before = @untried.size
   for slot in reverse 0..min(@current.slots.size + 1, @max_slots) {
     if @current.value.can_place(puzzle, block, slot) {
       @untried.push(Branch { draft: @current, block, slot })
     }
   }
 
+  is_dead_end = @untried.size == untried_before
   branch = @untried.pop() else return :impossible
   var next = copy branch.draft.value
   next.place(puzzle, branch.block, branch.slot)
   @current = Frozen.of(next)
+  if is_dead_end { @learn_from(puzzle, block) }
   :unfinished
+}
+
+// If a few blocks can't be placed, that's found out again for each way of placing the others that
+// come before them. So now and then the search starts again, with the most troublesome blocks
+// first. It waits four times as long each time, so it still gets to the end.
+fn Attempt.learn_from(edit self, puzzle: Puzzle, stuck: Size) {
+  @blame[stuck] += 1.0
+  if @patience_left > 0 {
+    @patience_left -= 1
+  } else if @patience.checked_mul(4) is some(longer) {
+    @order.sort_by(block => -@blame[block])
+    @current = Frozen.of(Draft.new(puzzle))
+    @untried.clear()
+    (@patience, @patience_left) = (longer, longer)
+  }
 }
 
 // The waiting block that the fewest slots admit, or none if no block is waiting.

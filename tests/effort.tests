@@ -91,3 +91,14 @@ test "the search stops once it meets the floor, however much effort is left" {
   graph = Graph.of(numbers(200), (a, b) => a % 2 == b % 2 or a / 2 == b / 2)
   expect cliques.timetable(graph, effort: :up_to(Int.max_value())).slots.size == 2
 }
+
+// Each star has one item that clashes with three others, so it looks harder than the ring. There
+// are 2^49 ways to put the stars in two slots.
+test "a small knot is found behind many items that are easy to place" {
+  graph = Graph.of(numbers(205), (a, b) => {
+    if a >= 200 { b - a is 2 | 3 } else { a % 4 != 0 or a / 4 != b / 4 }
+  })
+
+  timetable = cliques.timetable(graph, effort: :up_to(10_000_000))
+  expect timetable.slots.size == 3 and timetable.floor == 3
+}
