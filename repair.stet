@@ -42,11 +42,20 @@ pub fn Repair.step(edit self, puzzle: Puzzle) -> Draft? {
     if @draft.can_place(puzzle, resident, remade) {
       @draft.place(puzzle, resident, remade)
     } else {
-      @prices[resident] += 1.0
+      raise_price(edit @prices, resident)
     }
   }
 
   none
+}
+
+// Old evictions fade, or a new one would come to make too little difference to get the search
+// moving.
+fn raise_price(edit prices: [F64], block: Size) {
+  prices[block] += 1.0
+  if prices[block] > 30.0 {
+    for edit price in prices { price = (price + 1.0) / 2.0 }
+  }
 }
 
 // The price of the blocks that would leave the slot if it were made again for this one.
