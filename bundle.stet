@@ -1,8 +1,10 @@
 // Some items that may share a slot. A slot is a bundle, and so is what's put into one.
 
 import bitset { BitSet }
+import ./definitions { can_join, is_clique }
 import ./graph { Graph }
 import ./rules { NoTimetable, Rules }
+import ./timetable_terms { is_slot, keeps_together, makes_sense, slot_weight, weight_limit }
 
 pub type Bundle {
   pub readonly members: List<Int>,
@@ -11,12 +13,38 @@ pub type Bundle {
   pub readonly weight: Int,
 }
 
+pub spec fn Bundle.is_valid(self, graph: Graph, rules: Rules) -> Bool {
+  @members.size > 0
+    and is_slot(graph, rules, @members)
+    and @weight == slot_weight(rules, @members)
+    and @weight >= 0
+    and every item: Int { @candidates.has(item) == can_join(graph, @members, item) }
+}
+
 // Bundles items that are known to go together, or says which limit they break.
 pub fn Bundle.of(graph: Graph, rules: Rules, members: [Int]) -> Bundle fails NoTimetable {
+  proved require makes_sense(graph, rules), members.size > 0
+  proved require is_clique(graph, members), keeps_together(rules.together, members)
+  claim if succeeds { result.members == members and result.is_valid(graph, rules) }
+  claim if fails reason {
+    match reason {
+      :clash(_, _) => false
+      :too_many(items, limit) => items == members and limit == rules.rooms and items.size > limit
+      :too_heavy(items, limit) =>
+        items == members and limit == weight_limit(rules) and slot_weight(rules, items) > limit
+    }
+  }
+
   if members.size > rules.rooms { fail :too_many(members, rules.rooms) }
 
   var candidates = copy graph.neighbors(members[0]), weight: i128 = 0
-  for item in members {
+  for at, item in members {
+    invariant weight == slot_weight(rules, members[..at]) and 0 <= weight <= at * Int.max_value()
+    invariant every other: Int {
+      candidates.has(other)
+        == (graph.links(members[0], other) and can_join(graph, members[..at], other))
+    }
+
     candidates.retain_all(graph.neighbors(item))
     weight += rules.weight(item)
   }

@@ -15,6 +15,8 @@ import ./puzzle { Puzzle }
 import ./query { check_weights }
 import ./rules
 import ./search
+import ./timetable_lemmas { reason_rules_out }
+import ./timetable_terms { is_timetable, is_true_reason, makes_sense }
 
 pub type Effort = planner.Effort
 pub type Graph = graph.Graph
@@ -82,6 +84,15 @@ pub fn timetable(
   rules: Rules = Rules {},
   effort: Effort = :up_to(planner.default_effort),
 ) -> Timetable fails Problem | NoTimetable uses nothing {
+  claim (fails Problem(_))
+    == (not makes_sense(graph, rules) or effort is :up_to(units) and units < 0)
+  claim if fails NoTimetable(reason) { is_true_reason(graph, rules, reason) }
+  claim if fails NoTimetable(_) {
+    every slots: List<List<Int>> { not is_timetable(graph, rules, slots) }
+  } by {
+    if fails NoTimetable(reason) { reason_rules_out(graph, rules, reason) }
+  }
+
   rules.check(graph.item_count())
   effort.check()
   planner.plan(Puzzle.new(graph, rules), effort)

@@ -1,9 +1,11 @@
 // A question that has a timetable, in the form that the searches work on.
 
 import ./bundle { Bundle }
+import ./definitions { is_clique }
 import ./graph { Graph }
 import ./joining { Joining }
 import ./rules { NoTimetable, Rules }
+import ./timetable_terms { is_ascending, is_forced_clash, is_true_reason, makes_sense, must_share }
 
 // A block is a joined list or a single item. It's placed as a whole, and fits in a slot by itself.
 pub type Puzzle {
@@ -12,19 +14,54 @@ pub type Puzzle {
   pub readonly blocks: List<Bundle>,
   pub readonly block_of: List<Size>,
 }
+  claim makes_sense(@graph, @rules) and @block_of.size == @graph.item_count()
+  claim every block in @blocks { block.is_valid(@graph, @rules) }
+  claim every item, at in @block_of { at < @blocks.size and @blocks[at].members.has(item) }
+  claim every at, block in @blocks {
+    every item in block.members {
+      @block_of[item] == at and must_share(@rules.together, block.members[0], item)
+    }
+  }
 
 pub fn Puzzle.new(graph: Graph, rules: Rules) -> Puzzle fails NoTimetable {
+  proved require makes_sense(graph, rules)
+  claim if succeeds { identical(result.graph, graph) and result.rules == rules }
+  claim if fails reason { is_true_reason(graph, rules, reason) }
+
   joining = Joining.of(graph.item_count(), rules.together)
 
   // A clash in any list is named before a broken limit is.
-  for list in joining.lists { check_compatible(graph, list) }
+  for done, list in joining.lists {
+    invariant every at in 0..done { is_clique(graph, joining.lists[at]) }
+
+    check_compatible(graph, list)
+  }
+
+  prove every b in 0..graph.item_count() {
+    every a in 0..b { not is_forced_clash(graph, rules, a, b) }
+  } by {
+    prove is_clique(graph, joining.lists[joining.list_of[b]])
+  }
 
   var blocks = List<Bundle>()
-  for list in joining.lists { blocks.push(Bundle.of(graph, rules, list)) }
+  for done, list in joining.lists {
+    invariant blocks.size == done and every at, block in blocks {
+      block.members == joining.lists[at] and block.is_valid(graph, rules)
+    }
+
+    blocks.push(Bundle.of(graph, rules, list))
+  }
+
   Puzzle { graph, rules, blocks, block_of: joining.list_of }
 }
 
 fn check_compatible(graph: Graph, items: [Int]) fails NoTimetable {
+  proved require is_ascending(items), every item in items { 0 <= item < graph.item_count() }
+  claim if succeeds { is_clique(graph, items) }
+  claim if fails reason {
+    reason is :clash(a, b) and items.has(a) and items.has(b) and a < b and not graph.links(a, b)
+  }
+
   for later in 0..items.size {
     for earlier in 0..later {
       if not graph.are_compatible(items[later], items[earlier]) {

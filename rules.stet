@@ -25,6 +25,8 @@ internal fn Rules.check(self, item_count: Size) fails Problem {
 
 // Without seats, items weigh nothing, and so do slots.
 internal fn Rules.weight(self, item: Int) -> Int {
+  proved require if @seats is some(seats) { 0 <= item < seats.weights.size }
+
   if @seats is some(seats) { seats.weights[item] } else { 0 }
 }
 

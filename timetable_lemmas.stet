@@ -1,0 +1,65 @@
+// Facts about timetables that several proofs use. None of this is compiled.
+
+import ./definitions { includes }
+import ./graph { Graph }
+import ./lemmas { sum_of_part }
+import ./rules { NoTimetable, Rules }
+import ./timetable_terms {
+  home, is_slot, is_timetable, is_true_reason, item_weight, makes_sense, slot_weight, weight_limit,
+}
+
+pub proof fn only_one<T: Exact>(items: [T], test: fn(T) -> Bool, a: Int, b: Int) {
+  require 0 <= a < items.size, 0 <= b < items.size, test(items[a]), test(items[b])
+  claim a == b or items.count(test) >= 2
+}
+
+pub proof fn has_home(graph: Graph, rules: Rules, slots: [List<Int>], item: Int) {
+  require is_timetable(graph, rules, slots), 0 <= item < graph.item_count()
+  claim 0 <= home(slots, item) < slots.size
+    and is_slot(graph, rules, slots[home(slots, item)])
+    and every at, slot in slots { slot.has(item) == (at == home(slots, item)) }
+
+  prove slots.count(slot => slot.has(item)) == 1
+
+  count_range(slots, slot => slot.has(item))
+  spec found = home(slots, item)
+  prove 0 <= found < slots.size and slots[found].has(item)
+  prove every at, slot in slots {
+    if slot.has(item) { at == found }
+  } by {
+    only_one(slots, other => other.has(item), at, found)
+  }
+}
+
+// Some of a slot's items are within its limits too.
+pub proof fn part_fits(graph: Graph, rules: Rules, slot: [Int], part: [Int]) {
+  require makes_sense(graph, rules), is_slot(graph, rules, slot)
+  require part.all_distinct(item => item), includes(slot, part)
+  claim part.size <= rules.rooms and slot_weight(rules, part) <= weight_limit(rules)
+
+  pigeonhole(part, item => item, slot)
+  sum_of_part(slot, part, item => item_weight(rules, item))
+  sum_le(
+    slot,
+    item => if part.has(item) { item_weight(rules, item) } else { 0 },
+    item => item_weight(rules, item),
+  )
+}
+
+pub proof fn reason_rules_out(graph: Graph, rules: Rules, reason: NoTimetable) {
+  require makes_sense(graph, rules), is_true_reason(graph, rules, reason)
+  claim every slots: List<List<Int>> { not is_timetable(graph, rules, slots) } by {
+    if is_timetable(graph, rules, slots) {
+      match reason {
+        :clash(a, b) => {
+          has_home(graph, rules, slots, a)
+          prove slots[home(slots, a)].has(b)
+        }
+        :too_many(items, _) | :too_heavy(items, _) => {
+          has_home(graph, rules, slots, items[0])
+          part_fits(graph, rules, slots[home(slots, items[0])], items)
+        }
+      }
+    }
+  }
+}
