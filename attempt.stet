@@ -24,7 +24,26 @@ const first_patience = 100
 
 pub type Progress = unfinished | found(Draft) | impossible
 
+pub spec fn Attempt.is_valid(self, puzzle: Puzzle) -> Bool {
+  puzzle.is_order(@order)
+    and @blame.size == puzzle.blocks.size
+    and @current.value.is_valid(puzzle)
+    and @current.slots.size <= @max_slots
+    and every branch in @untried { branch.is_valid(puzzle, @max_slots) }
+}
+
+spec fn Branch.is_valid(self, puzzle: Puzzle, max_slots: Int) -> Bool {
+  @draft.value.is_valid(puzzle)
+    and @draft.waiting.has(@block)
+    and @slot <= @draft.slots.size <= max_slots
+    and @slot < max_slots
+    and @draft.value.can_place(puzzle, @block, @slot)
+}
+
 pub fn Attempt.new(puzzle: Puzzle, max_slots: Int, take order: List<Size>) -> Attempt {
+  proved require puzzle.is_order(order), max_slots >= 0
+  claim result.is_valid(puzzle) and result.max_slots == max_slots
+
   blame = List.filled(puzzle.blocks.size, 0.0)
   Attempt { max_slots, order, current: Frozen.of(Draft.new(puzzle)), untried: [], blame }
 }
@@ -36,6 +55,10 @@ pub fn Attempt.step_cost(self, puzzle: Puzzle) -> i128 {
 
 // Places one block, after going back to the latest untried branch if this is a dead end.
 pub fn Attempt.step(edit self, puzzle: Puzzle) -> Progress {
+  proved require @is_valid(puzzle)
+  claim @is_valid(puzzle) and @max_slots == old @max_slots
+  claim if result is :found(draft) { draft.is_finished(puzzle) and draft.slots.size <= @max_slots }
+
   block = most_constrained(puzzle, @current.value, @order) else return :found(@current.value)
 
   // New slots are all alike, so only one is tried.
@@ -59,6 +82,9 @@ pub fn Attempt.step(edit self, puzzle: Puzzle) -> Progress {
 // come before them. So now and then the search starts again, with the most troublesome blocks
 // first. It waits four times as long each time, so it still gets to the end.
 fn Attempt.learn_from(edit self, puzzle: Puzzle, stuck: Size) {
+  proved require @is_valid(puzzle), stuck < puzzle.blocks.size
+  claim @is_valid(puzzle) and @max_slots == old @max_slots
+
   @blame[stuck] += 1.0
   if @patience_left > 0 {
     @patience_left -= 1
@@ -72,8 +98,17 @@ fn Attempt.learn_from(edit self, puzzle: Puzzle, stuck: Size) {
 
 // The waiting block that the fewest slots admit, or none if no block is waiting.
 fn most_constrained(puzzle: Puzzle, draft: Draft, order: [Size]) -> Size? {
+  proved require draft.is_valid(puzzle), puzzle.is_order(order)
+  claim if result is some(block) { draft.waiting.has(block) } else { draft.is_finished(puzzle) }
+
   var chosen: Size? = none, fewest = Int.max_value()
-  for block in order {
+  for done, block in order {
+    invariant if chosen is some(leader) {
+      draft.waiting.has(leader)
+    } else {
+      fewest == Int.max_value() and every at in 0..done { not draft.waiting.has(order[at]) }
+    }
+
     if not draft.waiting.has(block) { continue }
 
     var choices = 0

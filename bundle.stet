@@ -65,7 +65,24 @@ pub fn Bundle.goes_with(self, other: Bundle) -> Bool {
 }
 
 pub fn Bundle.add(edit self, other: Bundle) {
+  proved require Int.min_value() <= @weight + other.weight <= Int.max_value()
+
   @members.extend(other.members)
   @candidates.retain_all(other.candidates)
   @weight += other.weight
+}
+
+// `after` is what `add` makes of the two.
+pub proof fn adding_keeps_rules(graph: Graph, rules: Rules, a: Bundle, b: Bundle, after: Bundle) {
+  require a.is_valid(graph, rules), b.is_valid(graph, rules), a.admits(b, rules)
+  require after.members == a.members + b.members, after.weight == a.weight + b.weight
+  require every item: Int {
+    after.candidates.has(item) == (a.candidates.has(item) and b.candidates.has(item))
+  }
+
+  claim after.is_valid(graph, rules)
+
+  prove every item in b.members { can_join(graph, a.members, item) }
+  prove is_clique(graph, after.members)
+  prove keeps_together(rules.together, after.members)
 }

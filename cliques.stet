@@ -16,7 +16,7 @@ import ./query { check_weights }
 import ./rules
 import ./search
 import ./timetable_lemmas { reason_rules_out }
-import ./timetable_terms { is_timetable, is_true_reason, makes_sense }
+import ./timetable_terms { is_in_order, is_timetable, is_true_reason, makes_sense }
 
 pub type Effort = planner.Effort
 pub type Graph = graph.Graph
@@ -84,6 +84,10 @@ pub fn timetable(
   rules: Rules = Rules {},
   effort: Effort = :up_to(planner.default_effort),
 ) -> Timetable fails Problem | NoTimetable uses nothing {
+  claim if succeeds {
+    is_timetable(graph, rules, result.slots) and is_in_order(result.slots)
+  }
+
   claim (fails Problem(_))
     == (not makes_sense(graph, rules) or effort is :up_to(units) and units < 0)
   claim if fails NoTimetable(reason) { is_true_reason(graph, rules, reason) }

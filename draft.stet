@@ -1,20 +1,48 @@
 // A timetable in the making. Its slots always keep the rules, but some blocks may still be waiting.
 
 import bitset { BitSet }
-import ./bundle { Bundle }
-import ./puzzle { Puzzle }
+import ./bundle { Bundle, adding_keeps_rules }
+import ./puzzle { Puzzle, block_is_whole }
+import ./timetable_terms { is_ascending, is_in_order, is_slot, is_timetable }
+import ./timetable_lemmas { sorting_keeps_slot }
 
 // The slots are frozen so that a copy of the draft shares those that it doesn't change.
 pub type Draft { pub readonly slots: List<Frozen<Bundle>>, pub readonly waiting: BitSet }
 
+// Each slot keeps the rules, and each item is either in just one of them or waiting.
+pub spec fn Draft.is_valid(self, puzzle: Puzzle) -> Bool {
+  (every slot in @slots { slot.value.is_valid(puzzle.graph, puzzle.rules) })
+    and (every block: Int {
+      if @waiting.has(block) { 0 <= block < puzzle.blocks.size }
+    })
+    and every item, block in puzzle.block_of {
+      @slots.count(slot => slot.members.has(item)) == Int(not @waiting.has(block))
+    }
+}
+
+pub spec fn Draft.is_finished(self, puzzle: Puzzle) -> Bool {
+  @is_valid(puzzle) and every block: Int { not @waiting.has(block) }
+}
+
 pub fn Draft.new(puzzle: Puzzle) -> Draft {
+  claim result.is_valid(puzzle) and result.slots.size == 0
+  claim every block: Int {
+    result.waiting.has(block) == (0 <= block < puzzle.blocks.size)
+  }
+
   Draft { slots: [], waiting: BitSet.new().complement(puzzle.blocks.size) }
 }
 
 // Puts each block in the first slot that takes it, which always ends in a timetable.
 pub fn Draft.first_fit(puzzle: Puzzle, order: [Size]) -> Draft {
+  proved require puzzle.is_order(order)
+  claim result.is_finished(puzzle)
+
   var draft = Draft.new(puzzle)
-  for block in order {
+  for done, block in order {
+    invariant draft.is_valid(puzzle)
+    invariant every at, other in order { draft.waiting.has(other) == (at >= done) }
+
     fitting = draft.slots.find_where(slot => slot.admits(puzzle.blocks[block], puzzle.rules))
     draft.place(puzzle, block, fitting else draft.slots.size)
   }
@@ -24,14 +52,39 @@ pub fn Draft.first_fit(puzzle: Puzzle, order: [Size]) -> Draft {
 
 // The position after the last slot stands for a new one, which takes any block.
 pub fn Draft.can_place(self, puzzle: Puzzle, block: Size, slot: Size) -> Bool {
+  proved require block < puzzle.blocks.size, slot <= @slots.size
+
   slot == @slots.size or @slots[slot].admits(puzzle.blocks[block], puzzle.rules)
 }
 
 pub fn Draft.place(edit self, puzzle: Puzzle, block: Size, slot: Size) {
+  proved require @is_valid(puzzle), @waiting.has(block), slot <= @slots.size
+  proved require @can_place(puzzle, block, slot)
+  claim @is_valid(puzzle) and @slots.size == max(old @slots.size, slot + 1)
+  claim every other: Int {
+    @waiting.has(other) == ((old @waiting).has(other) and other != block)
+  }
+
   if slot == @slots.size {
     @slots.push(Frozen.of(puzzle.blocks[block]))
   } else {
     @slots[slot].edit_value(bundle => bundle.add(puzzle.blocks[block]))
+    proof adding_keeps_rules(
+      puzzle.graph,
+      puzzle.rules,
+      (old @slots)[slot].value,
+      puzzle.blocks[block],
+      @slots[slot].value,
+    )
+  }
+
+  prove every item, other in puzzle.block_of {
+    puzzle.blocks[block].members.has(item) == (other == block)
+  }
+
+  prove every item, other in puzzle.block_of {
+    @slots.count(bundle => bundle.members.has(item))
+      == (old @slots).count(bundle => bundle.members.has(item)) + Int(other == block)
   }
 
   @waiting.remove(block)
@@ -39,11 +92,57 @@ pub fn Draft.place(edit self, puzzle: Puzzle, block: Size, slot: Size) {
 
 // Sends the slot's blocks back to wait. The last slot takes its position.
 pub fn Draft.remove_slot(edit self, puzzle: Puzzle, slot: Size) {
+  proved require @is_valid(puzzle), slot < @slots.size
+  claim @is_valid(puzzle) and @slots.size == old @slots.size - 1
+  claim every item, block in puzzle.block_of {
+    @waiting.has(block) == ((old @waiting).has(block) or (old @slots)[slot].members.has(item))
+  }
+
   removed = @slots.swap_remove(slot)
-  for item in removed.members { @waiting.add(puzzle.block_of[item]) }
+  spec slots = @slots
+  for done, item in removed.members {
+    invariant identical(@slots, slots)
+    invariant every block: Int {
+      @waiting.has(block)
+        == ((old @waiting).has(block)
+          or any at in 0..done { puzzle.block_of[removed.members[at]] == block })
+    }
+
+    @waiting.add(puzzle.block_of[item])
+  }
+
+  prove every item, block in puzzle.block_of {
+    @waiting.has(block) == ((old @waiting).has(block) or removed.members.has(item))
+  } by {
+    prove every other in removed.members {
+      if puzzle.block_of[other] == block { removed.members.has(item) }
+    } by {
+      block_is_whole(puzzle, removed.members, item, other)
+    }
+  }
 }
 
 // Each slot's positions in ascending order, with the slots in order of their first.
-pub fn Draft.sorted_slots(self) -> List<List<Int>> {
-  @slots.map(slot => slot.members.sorted()).sorted_by(members => members[0])
+pub fn Draft.sorted_slots(self, puzzle: ProofOnly<Puzzle>) -> List<List<Int>> {
+  proved require @is_finished(puzzle)
+  claim is_timetable(puzzle.graph, puzzle.rules, result) and result.size == @slots.size
+  claim is_in_order(result)
+
+  var sorted = List<List<Int>>()
+  for done, slot in @slots {
+    invariant sorted.size == done and every members in sorted {
+      members.size > 0 and is_ascending(members) and is_slot(puzzle.graph, puzzle.rules, members)
+    }
+
+    invariant every item in 0..puzzle.graph.item_count() {
+      sorted.count(members => members.has(item))
+        == @slots[..done].count(bundle => bundle.members.has(item))
+    }
+
+    members = slot.members.sorted()
+    proof sorting_keeps_slot(puzzle.graph, puzzle.rules, members, slot.members)
+    sorted.push(members)
+  }
+
+  sorted.sorted_by(members => members[0])
 }

@@ -6,6 +6,7 @@ import ./floors { quick_floor }
 import ./puzzle { Puzzle }
 import ./query { Problem }
 import ./repair { Repair }
+import ./timetable_terms { is_in_order, is_timetable }
 
 pub data Timetable {
   // Each slot's positions in ascending order, with the slots in order of their first.
@@ -30,8 +31,12 @@ const step_overhead = 100
 // The planner is never told the effort, which only decides when its steps stop. So more effort
 // takes the same steps and then some more, and can't end with more slots.
 pub fn plan(puzzle: Puzzle, effort: Effort) -> Timetable {
+  claim is_timetable(puzzle.graph, puzzle.rules, result.slots) and is_in_order(result.slots)
+
   var planner = Planner.new(puzzle), spent: i128 = 0
   while planner.floor < planner.best.slots.size {
+    invariant planner.is_valid(puzzle)
+
     if effort is :up_to(units) {
       if spent >= units { break }
       spent += planner.step_cost(puzzle)
@@ -40,7 +45,7 @@ pub fn plan(puzzle: Puzzle, effort: Effort) -> Timetable {
     planner.step(puzzle)
   }
 
-  Timetable { slots: planner.best.sorted_slots(), floor: planner.floor }
+  Timetable { slots: planner.best.sorted_slots(proof_only(puzzle)), floor: planner.floor }
 }
 
 type Planner {
@@ -55,7 +60,18 @@ type Planner {
   repair_credit: i128 = 0,
 }
 
+spec fn Planner.is_valid(self, puzzle: Puzzle) -> Bool {
+  puzzle.is_order(@order)
+    and @best.is_finished(puzzle)
+    and @attempt.is_valid(puzzle)
+    and @attempt.max_slots == @floor
+    and @repair.is_valid(puzzle)
+    and (@floor >= @best.slots.size or @repair.slot_count() < @best.slots.size)
+}
+
 fn Planner.new(puzzle: Puzzle) -> Planner {
+  claim result.is_valid(puzzle)
+
   order = puzzle.hardest_first()
   floor = quick_floor(puzzle, order)
   best = Draft.first_fit(puzzle, order)
@@ -74,6 +90,12 @@ fn Planner.step_cost(self, puzzle: Puzzle) -> i128 {
 }
 
 fn Planner.step(edit self, puzzle: Puzzle) {
+  proved require @is_valid(puzzle), @floor < @best.slots.size
+  claim @is_valid(puzzle)
+
+  // No step lengthens the timetable or lowers the floor.
+  claim @best.slots.size <= old @best.slots.size and @floor >= old @floor
+
   cost = @step_cost(puzzle)
   if @repair_credit > 0 {
     @repair_credit -= cost

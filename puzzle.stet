@@ -5,7 +5,10 @@ import ./definitions { is_clique }
 import ./graph { Graph }
 import ./joining { Joining }
 import ./rules { NoTimetable, Rules }
-import ./timetable_terms { is_ascending, is_forced_clash, is_true_reason, makes_sense, must_share }
+import ./timetable_lemmas { shares_slot }
+import ./timetable_terms {
+  is_ascending, is_forced_clash, is_true_reason, keeps_together, makes_sense, must_share,
+}
 
 // A block is a joined list or a single item. It's placed as a whole, and fits in a slot by itself.
 pub type Puzzle {
@@ -71,8 +74,31 @@ fn check_compatible(graph: Graph, items: [Int]) fails NoTimetable {
   }
 }
 
+// The list has each block once.
+pub spec fn Puzzle.is_order(self, order: [Size]) -> Bool {
+  order.all_distinct(block => block)
+    and (every block in order { block < @blocks.size })
+    and every block in 0..@blocks.size { order.has(block) }
+}
+
+// A slot has all of a block, or none of it.
+pub proof fn block_is_whole(puzzle: Puzzle, slot: [Int], a: Int, b: Int) {
+  require keeps_together(puzzle.rules.together, slot), slot.size <= 1 << 48
+  require 0 <= a < puzzle.block_of.size, 0 <= b < puzzle.block_of.size
+  claim if puzzle.block_of[a] == puzzle.block_of[b] { slot.has(a) == slot.has(b) }
+
+  if puzzle.block_of[a] == puzzle.block_of[b] {
+    spec block = puzzle.blocks[puzzle.block_of[a]]
+    prove block.members.has(a) and block.members.has(b)
+    shares_slot(puzzle.rules.together, block.members[0], a, slot)
+    shares_slot(puzzle.rules.together, block.members[0], b, slot)
+  }
+}
+
 // The blocks, starting with those that go with the fewest items, and of those the heaviest.
 pub fn Puzzle.hardest_first(self) -> List<Size> {
+  claim @is_order(result)
+
   List
     .filled_by(@blocks.size, block => Size(block))
     .sorted_by(block => (@blocks[block].candidates.count(), -i128(@blocks[block].weight)))
@@ -80,10 +106,8 @@ pub fn Puzzle.hardest_first(self) -> List<Size> {
 
 // The block whose first member this item is, if any.
 pub fn Puzzle.block_led_by(self, item: Int) -> Size? {
+  proved require 0 <= item < @graph.item_count()
+
   block = @block_of[item]
   if @blocks[block].members[0] == item { block } else { none }
-}
-
-pub fn Puzzle.blocks_in(self, slot: Bundle) -> List<Size> {
-  slot.members.filter_map(item => @block_led_by(item))
 }

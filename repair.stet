@@ -15,7 +15,16 @@ pub type Repair {
   next_block: Int,
 }
 
+pub spec fn Repair.is_valid(self, puzzle: Puzzle) -> Bool {
+  @draft.is_valid(puzzle) and @prices.size == puzzle.blocks.size
+}
+
+pub spec fn Repair.slot_count(self) -> Int { @draft.slots.size }
+
 pub fn Repair.new(puzzle: Puzzle, take draft: Draft) -> Repair {
+  proved require draft.is_valid(puzzle)
+  claim result.is_valid(puzzle) and result.slot_count() == max((old draft).slots.size - 1, 0)
+
   if draft.slots.find_min_by(slot => slot.members.size) is some(smallest) {
     draft.remove_slot(puzzle, smallest)
   }
@@ -28,17 +37,30 @@ pub fn Repair.step_cost(puzzle: Puzzle) -> Int { puzzle.graph.item_count() }
 
 // Places one block, and returns the draft if no other is then waiting.
 pub fn Repair.step(edit self, puzzle: Puzzle) -> Draft? {
+  proved require @is_valid(puzzle)
+  claim @is_valid(puzzle) and @slot_count() == (old self).slot_count()
+  claim if result is some(found) {
+    found.is_finished(puzzle) and found.slots.size == @slot_count()
+  }
+
   block =
     @draft.waiting.first_from(@next_block) else @draft.waiting.first_from(0) else return @draft
   @next_block = block + 1
   slot = try @draft.slots.find_min_by(slot => eviction_cost(puzzle, slot.value, block, @prices))
 
   // The slot is made again, with the newcomer first and then whichever blocks still fit.
-  residents = puzzle.blocks_in(@draft.slots[slot].value)
+  residents = copy @draft.slots[slot].members
   @draft.remove_slot(puzzle, slot)
   remade = @draft.slots.size
   @draft.place(puzzle, block, remade)
-  for resident in residents {
+  for done, item in residents {
+    invariant @is_valid(puzzle) and @draft.slots.size == remade + 1
+    invariant every at in done..residents.size {
+      if puzzle.block_led_by(residents[at]) is some(later) { @draft.waiting.has(later) }
+    }
+
+    resident = puzzle.block_led_by(item) else continue
+    prove every at in done + 1..residents.size { puzzle.block_led_by(residents[at]) != resident }
     if @draft.can_place(puzzle, resident, remade) {
       @draft.place(puzzle, resident, remade)
     } else {
@@ -52,6 +74,8 @@ pub fn Repair.step(edit self, puzzle: Puzzle) -> Draft? {
 // Old evictions fade, or a new one would come to make too little difference to get the search
 // moving.
 fn raise_price(edit prices: [F64], block: Size) {
+  proved require block < prices.size
+
   prices[block] += 1.0
   if prices[block] > 30.0 {
     for edit price in prices { price = (price + 1.0) / 2.0 }
@@ -60,6 +84,9 @@ fn raise_price(edit prices: [F64], block: Size) {
 
 // The price of the blocks that would leave the slot if it were made again for this one.
 fn eviction_cost(puzzle: Puzzle, slot: Bundle, block: Size, prices: [F64]) -> F64 {
+  proved require slot.is_valid(puzzle.graph, puzzle.rules)
+  proved require block < puzzle.blocks.size, prices.size == puzzle.blocks.size
+
   newcomer = puzzle.blocks[block]
   var cost = 0.0
   var rooms_left = puzzle.rules.rooms - newcomer.members.size

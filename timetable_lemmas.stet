@@ -5,7 +5,8 @@ import ./graph { Graph }
 import ./lemmas { sum_of_part }
 import ./rules { NoTimetable, Rules }
 import ./timetable_terms {
-  home, is_slot, is_timetable, is_true_reason, item_weight, makes_sense, slot_weight, weight_limit,
+  home, is_ascending, is_slot, is_timetable, is_true_reason, item_weight, keeps_together,
+  makes_sense, must_share, slot_weight, weight_limit,
 }
 
 pub proof fn only_one<T: Exact>(items: [T], test: fn(T) -> Bool, a: Int, b: Int) {
@@ -29,6 +30,11 @@ pub proof fn has_home(graph: Graph, rules: Rules, slots: [List<Int>], item: Int)
   } by {
     only_one(slots, other => other.has(item), at, found)
   }
+}
+
+pub proof fn shares_slot(together: [List<Int>], a: Int, b: Int, slot: [Int]) {
+  require must_share(together, a, b), keeps_together(together, slot), slot.size <= 1 << 48
+  claim slot.has(a) == slot.has(b)
 }
 
 // Some of a slot's items are within its limits too.
@@ -62,4 +68,14 @@ pub proof fn reason_rules_out(graph: Graph, rules: Rules, reason: NoTimetable) {
       }
     }
   }
+}
+
+pub proof fn sorting_keeps_slot(graph: Graph, rules: Rules, sorted: [Int], slot: [Int]) {
+  require is_slot(graph, rules, slot), is_permutation(sorted, slot), sorted.is_sorted()
+  claim is_slot(graph, rules, sorted) and is_ascending(sorted) and sorted.size == slot.size
+  claim every item: Int { sorted.has(item) == slot.has(item) }
+
+  permutation_has_same_items(sorted, slot)
+  permutation_distinct(sorted, slot, item => item)
+  permutation_sum(sorted, slot, item => item_weight(rules, item))
 }

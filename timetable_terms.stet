@@ -58,6 +58,12 @@ pub spec fn is_ascending(items: [Int]) -> Bool {
   }
 }
 
+// No slot is empty, each is in ascending order, and so are their first items.
+pub spec fn is_in_order(slots: [List<Int>]) -> Bool {
+  (every slot in slots { slot.size > 0 and is_ascending(slot) })
+    and every at in 1..slots.size { slots[at - 1][0] <= slots[at][0] }
+}
+
 pub spec fn are_positions(item_count: Int, lists: [List<Int>]) -> Bool {
   every list in lists {
     every item in list { 0 <= item < item_count }
