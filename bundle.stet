@@ -1,10 +1,11 @@
 // Some items that may share a slot. A slot is a bundle, and so is what's put into one.
 
 import bitset { BitSet }
-import ./definitions { can_join, is_clique }
+import ./definitions { can_join, includes, is_clique }
 import ./graph { Graph }
 import ./rules { NoTimetable, Rules }
-import ./timetable_terms { is_slot, keeps_together, makes_sense, slot_weight, weight_limit }
+import ./timetable_lemmas { part_fits }
+import ./timetable_terms { home, is_slot, keeps_together, makes_sense, slot_weight, weight_limit }
 
 pub type Bundle {
   pub readonly members: List<Int>,
@@ -19,6 +20,14 @@ pub spec fn Bundle.is_valid(self, graph: Graph, rules: Rules) -> Bool {
     and @weight == slot_weight(rules, @members)
     and @weight >= 0
     and every item: Int { @candidates.has(item) == can_join(graph, @members, item) }
+}
+
+// The position of the slot that has this bundle's first member.
+pub spec fn Bundle.home(self, slots: [List<Int>]) -> Int { home(slots, @members.first() else -1) }
+
+// Whether one of the slots has all the members.
+pub spec fn Bundle.is_whole_in(self, slots: [List<Int>]) -> Bool {
+  0 <= @home(slots) < slots.size and includes(slots[@home(slots)], @members)
 }
 
 // Bundles items that are known to go together, or says which limit they break.
@@ -70,6 +79,17 @@ pub fn Bundle.add(edit self, other: Bundle) {
   @members.extend(other.members)
   @candidates.retain_all(other.candidates)
   @weight += other.weight
+}
+
+// If two bundles with no item in common are in one slot of a timetable, each admits the other.
+pub proof fn slot_mates_admit(graph: Graph, rules: Rules, a: Bundle, b: Bundle, slot: [Int]) {
+  require makes_sense(graph, rules), a.is_valid(graph, rules), b.is_valid(graph, rules)
+  require is_slot(graph, rules, slot), includes(slot, a.members), includes(slot, b.members)
+  require every item in b.members { not a.members.has(item) }
+  claim a.admits(b, rules)
+
+  part_fits(graph, rules, slot, a.members + b.members)
+  prove every item in b.members { can_join(graph, a.members, item) }
 }
 
 // `after` is what `add` makes of the two.

@@ -1,41 +1,144 @@
 // Bounds the number of slots that any timetable needs, without searching.
 
 import bitset { BitSet }
-import ./graph { Graph }
-import ./puzzle { Puzzle }
+import ./bundle { slot_mates_admit }
+import ./puzzle { Puzzle, block_has_home }
+import ./timetable_lemmas { clash_needs_two, part_fits, shared_out }
+import ./timetable_terms {
+  any_pair_clashes, is_floor, is_high_enough, is_timetable, item_weight, slot_weight, weight_limit,
+}
 
 // `order` has the blocks, and the bound is best if the hardest to place come first.
 pub fn quick_floor(puzzle: Puzzle, order: [Size]) -> Int {
-  by_limits = max(puzzle.graph.item_count().ceil_div(puzzle.rules.rooms), by_seats(puzzle))
-  by_clashes = max(rivals(puzzle, order).size, if has_clash(puzzle.graph) { 2 } else { 0 })
+  proved require puzzle.is_order(order)
+  claim result >= 0 and is_floor(puzzle.graph, puzzle.rules, result)
+  claim is_high_enough(puzzle.graph, puzzle.rules, result)
+
+  by_limits = max(by_rooms(puzzle), by_seats(puzzle))
+  by_clashes = max(by_rivals(puzzle, order), if has_clash(puzzle) { 2 } else { 0 })
   max(by_limits, by_clashes)
 }
 
-fn by_seats(puzzle: Puzzle) -> Int {
-  limit = puzzle.rules.max_weight()
-  if limit == 0 { return 0 }
+fn by_rooms(puzzle: Puzzle) -> Int {
+  claim result >= 0 and result * puzzle.rules.rooms >= puzzle.graph.item_count()
+  claim every slots: List<List<Int>> {
+    if is_timetable(puzzle.graph, puzzle.rules, slots) { result <= slots.size }
+  } by {
+    prove every slot in slots { slot.sum(_ => 1) == slot.size } by {
+      sum_bounds(slot, _ => 1, 1, 1)
+    }
 
+    shared_out(puzzle.graph, puzzle.rules, slots, _ => 1, puzzle.rules.rooms)
+    sum_bounds(range_list(0, puzzle.graph.item_count()), _ => 1, 1, 1)
+  }
+
+  puzzle.graph.item_count().ceil_div(puzzle.rules.rooms)
+}
+
+fn by_seats(puzzle: Puzzle) -> Int {
+  claim result >= 0
+    and result * weight_limit(puzzle.rules)
+      >= slot_weight(puzzle.rules, range_list(0, puzzle.graph.item_count()))
+  claim every slots: List<List<Int>> {
+    if is_timetable(puzzle.graph, puzzle.rules, slots) { result <= slots.size }
+  } by {
+    shared_out(
+      puzzle.graph,
+      puzzle.rules,
+      slots,
+      item => item_weight(puzzle.rules, item),
+      weight_limit(puzzle.rules),
+    )
+  }
+
+  limit = puzzle.rules.max_weight()
   var total: i128 = 0
-  for item in 0..puzzle.graph.item_count() { total += puzzle.rules.weight(item) }
-  Int((total + limit - 1) / limit)
+  for item in 0..puzzle.graph.item_count() {
+    invariant total == slot_weight(puzzle.rules, range_list(0, item)) and 0 <= total <= item * limit
+
+    proof part_fits(puzzle.graph, puzzle.rules, puzzle.blocks[puzzle.block_of[item]].members, [
+      item,
+    ])
+    total += puzzle.rules.weight(item)
+  }
+
+  if limit == 0 { 0 } else { Int((total + limit - 1) / limit) }
 }
 
 // Greedily chooses blocks of which no two can share a slot.
-fn rivals(puzzle: Puzzle, order: [Size]) -> List<Size> {
+fn by_rivals(puzzle: Puzzle, order: [Size]) -> Int {
+  proved require puzzle.is_order(order)
+  claim is_floor(puzzle.graph, puzzle.rules, result)
+
   var chosen = List<Size>()
-  for block in order {
+  for done, block in order {
+    invariant every other in chosen { order[..done].has(other) }
+    invariant are_rivals(puzzle, chosen)
+
     if not chosen.any(other => puzzle.blocks[block].admits(puzzle.blocks[other], puzzle.rules)) {
       chosen.push(block)
     }
   }
 
-  chosen
+  prove every slots: List<List<Int>> {
+    if is_timetable(puzzle.graph, puzzle.rules, slots) { chosen.size <= slots.size }
+  } by {
+    rivals_need_a_slot_each(puzzle, chosen, slots)
+  }
+
+  chosen.size
 }
 
-fn has_clash(graph: Graph) -> Bool {
+spec fn are_rivals(puzzle: Puzzle, blocks: [Size]) -> Bool {
+  (every block in blocks { block < puzzle.blocks.size }) and every later, a in blocks {
+    every earlier in 0..later {
+      a != blocks[earlier]
+        and not puzzle.blocks[a].admits(puzzle.blocks[blocks[earlier]], puzzle.rules)
+    }
+  }
+}
+
+proof fn rivals_need_a_slot_each(puzzle: Puzzle, rivals: [Size], slots: [List<Int>]) {
+  require are_rivals(puzzle, rivals), is_timetable(puzzle.graph, puzzle.rules, slots)
+  claim rivals.size <= slots.size
+
+  spec bundles = rivals.map(block => puzzle.blocks[block])
+  prove every at, bundle in bundles { bundle.is_whole_in(slots) } by {
+    block_has_home(puzzle, slots, rivals[at])
+  }
+
+  prove every later, a in bundles {
+    every earlier in 0..later { a.home(slots) != bundles[earlier].home(slots) }
+  } by {
+    if a.home(slots) == bundles[earlier].home(slots) {
+      slot_mates_admit(puzzle.graph, puzzle.rules, a, bundles[earlier], slots[a.home(slots)])
+    }
+  }
+
+  pigeonhole_in_range(bundles, bundle => bundle.home(slots), 0, slots.size)
+}
+
+fn has_clash(puzzle: Puzzle) -> Bool {
+  claim result or not any_pair_clashes(puzzle.graph)
+  claim if result { is_floor(puzzle.graph, puzzle.rules, 2) }
+
   var earlier = BitSet.new()
-  for item in 0..graph.item_count() {
-    if not graph.neighbors(item).has_all(earlier) { return true }
+  for item in 0..puzzle.graph.item_count() {
+    invariant every other: Int { earlier.has(other) == (0 <= other < item) }
+    invariant every b in 0..item {
+      every a in 0..b { puzzle.graph.links(a, b) }
+    }
+
+    if not puzzle.graph.neighbors(item).has_all(earlier) {
+      prove every other in 0..item {
+        if not puzzle.graph.links(item, other) { is_floor(puzzle.graph, puzzle.rules, 2) }
+      } by {
+        clash_needs_two(puzzle.graph, puzzle.rules, item, other)
+      }
+
+      return true
+    }
+
     earlier.add(item)
   }
 

@@ -5,9 +5,10 @@ import ./definitions { is_clique }
 import ./graph { Graph }
 import ./joining { Joining }
 import ./rules { NoTimetable, Rules }
-import ./timetable_lemmas { shares_slot }
+import ./timetable_lemmas { has_home, shares_slot }
 import ./timetable_terms {
-  is_ascending, is_forced_clash, is_true_reason, keeps_together, makes_sense, must_share,
+  home, is_ascending, is_forced_clash, is_timetable, is_true_reason, keeps_together, makes_sense,
+  must_share,
 }
 
 // A block is a joined list or a single item. It's placed as a whole, and fits in a slot by itself.
@@ -92,6 +93,19 @@ pub proof fn block_is_whole(puzzle: Puzzle, slot: [Int], a: Int, b: Int) {
     prove block.members.has(a) and block.members.has(b)
     shares_slot(puzzle.rules.together, block.members[0], a, slot)
     shares_slot(puzzle.rules.together, block.members[0], b, slot)
+  }
+}
+
+pub proof fn block_has_home(puzzle: Puzzle, slots: [List<Int>], block: Int) {
+  require is_timetable(puzzle.graph, puzzle.rules, slots), 0 <= block < puzzle.blocks.size
+  claim puzzle.blocks[block].is_whole_in(slots)
+
+  spec members = puzzle.blocks[block].members
+  has_home(puzzle.graph, puzzle.rules, slots, members[0])
+  spec slot = slots[home(slots, members[0])]
+  pigeonhole_in_range(slot, item => item, 0, puzzle.graph.item_count())
+  prove every item in members { slot.has(item) } by {
+    block_is_whole(puzzle, slot, members[0], item)
   }
 }
 

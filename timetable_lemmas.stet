@@ -79,3 +79,53 @@ pub proof fn sorting_keeps_slot(graph: Graph, rules: Rules, sorted: [Int], slot:
   permutation_distinct(sorted, slot, item => item)
   permutation_sum(sorted, slot, item => item_weight(rules, item))
 }
+
+// If no slot has more than `limit` of something, all the items have at most that for each slot.
+pub proof fn shared_out(
+  graph: Graph,
+  rules: Rules,
+  slots: [List<Int>],
+  amount: fn(Int) -> Int,
+  limit: Int,
+) {
+  require is_timetable(graph, rules, slots), every slot in slots { slot.sum(amount) <= limit }
+  claim range_list(0, graph.item_count()).sum(amount) <= limit * slots.size
+
+  spec items = range_list(0, graph.item_count())
+  prove every slot in slots {
+    slot.sum(amount) == items.sum(item => if slot.has(item) { amount(item) } else { 0 })
+  } by {
+    prove every item in slot { items[item] == item and items.has(item) }
+    sum_of_part(items, slot, amount)
+  }
+
+  prove every item in items {
+    amount(item) == slots.sum(slot => if slot.has(item) { amount(item) } else { 0 })
+  } by {
+    sum_where(slots, slot => slot.has(item), amount(item))
+  }
+
+  sum_by_rows_or_columns(
+    slots,
+    items,
+    (slot, item) => if slot.has(item) { amount(item) } else { 0 },
+    slot => slot.sum(amount),
+    amount,
+  )
+  sum_le(slots, slot => slot.sum(amount), _ => limit)
+  sum_bounds(slots, _ => limit, limit, limit)
+}
+
+proof fn sum_where<T: Exact>(items: [T], test: fn(T) -> Bool, amount: Int) {
+  claim items.sum(item => if test(item) { amount } else { 0 }) == amount * items.count(test)
+}
+
+pub proof fn clash_needs_two(graph: Graph, rules: Rules, a: Int, b: Int) {
+  require 0 <= b < a < graph.item_count(), not graph.links(a, b)
+  claim every slots: List<List<Int>> {
+    if is_timetable(graph, rules, slots) { slots.size >= 2 }
+  } by {
+    has_home(graph, rules, slots, a)
+    has_home(graph, rules, slots, b)
+  }
+}

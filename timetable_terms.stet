@@ -10,6 +10,25 @@ pub spec fn is_timetable(graph: Graph, rules: Rules, slots: [List<Int>]) -> Bool
     and every item in 0..graph.item_count() { slots.count(slot => slot.has(item)) == 1 }
 }
 
+pub spec fn is_floor(graph: Graph, rules: Rules, floor: Int) -> Bool {
+  every slots: List<List<Int>> {
+    if is_timetable(graph, rules, slots) { floor <= slots.size }
+  }
+}
+
+// The floor is at least what the rooms and the seats demand, and two if any pair clashes.
+pub spec fn is_high_enough(graph: Graph, rules: Rules, floor: Int) -> Bool {
+  floor * rules.rooms >= graph.item_count()
+    and floor * weight_limit(rules) >= slot_weight(rules, range_list(0, graph.item_count()))
+    and (floor >= 2 or not any_pair_clashes(graph))
+}
+
+pub spec fn any_pair_clashes(graph: Graph) -> Bool {
+  any b in 0..graph.item_count() {
+    any a in 0..b { not graph.links(a, b) }
+  }
+}
+
 pub spec fn is_slot(graph: Graph, rules: Rules, slot: [Int]) -> Bool {
   is_clique(graph, slot)
     and slot.size <= rules.rooms
