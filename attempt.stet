@@ -1,8 +1,9 @@
 // Looks for a timetable within some number of slots by trying every way, so that if it finds none,
 // there is none. It works depth first, and always places the block that has the fewest choices.
 
-import ./draft { Draft }
+import ./draft { Draft, next_step_is_open }
 import ./puzzle { Puzzle }
+import ./timetable_terms { is_floor, is_timetable }
 
 // A placement that's still to try.
 type Branch { draft: Frozen<Draft>, block: Size, slot: Size }
@@ -40,9 +41,31 @@ spec fn Branch.is_valid(self, puzzle: Puzzle, max_slots: Int) -> Bool {
     and @draft.value.can_place(puzzle, @block, @slot)
 }
 
+// Every timetable that has few enough slots is still ahead.
+pub spec fn Attempt.has_missed_nothing(self, puzzle: Puzzle) -> Bool {
+  every timetable: List<List<Int>> {
+    if is_wanted(puzzle, @max_slots, timetable) {
+      @current.value.leads_to(timetable)
+        or any branch in @untried { branch.leads_to(puzzle, timetable) }
+    }
+  }
+}
+
+spec fn is_wanted(puzzle: Puzzle, max_slots: Int, timetable: [List<Int>]) -> Bool {
+  is_timetable(puzzle.graph, puzzle.rules, timetable) and timetable.size <= max_slots
+}
+
+spec fn Branch.leads_to(self, puzzle: Puzzle, timetable: [List<Int>]) -> Bool {
+  @block < puzzle.blocks.size
+    and @draft.value.leads_to(timetable)
+    and @slot == @draft.value.slot_for(puzzle.blocks[@block], timetable)
+}
+
 pub fn Attempt.new(puzzle: Puzzle, max_slots: Int, take order: List<Size>) -> Attempt {
   proved require puzzle.is_order(order), max_slots >= 0
-  claim result.is_valid(puzzle) and result.max_slots == max_slots
+  claim result.is_valid(puzzle)
+    and result.has_missed_nothing(puzzle)
+    and result.max_slots == max_slots
 
   blame = List.filled(puzzle.blocks.size, 0.0)
   Attempt { max_slots, order, current: Frozen.of(Draft.new(puzzle)), untried: [], blame }
@@ -55,17 +78,23 @@ pub fn Attempt.step_cost(self, puzzle: Puzzle) -> i128 {
 
 // Places one block, after going back to the latest untried branch if this is a dead end.
 pub fn Attempt.step(edit self, puzzle: Puzzle) -> Progress {
-  proved require @is_valid(puzzle)
+  proved require @is_valid(puzzle), @has_missed_nothing(puzzle)
+  claim if result is :impossible {
+    is_floor(puzzle.graph, puzzle.rules, @max_slots + 1)
+  } else {
+    @has_missed_nothing(puzzle)
+  }
+
   claim @is_valid(puzzle) and @max_slots == old @max_slots
   claim if result is :found(draft) { draft.is_finished(puzzle) and draft.slots.size <= @max_slots }
 
   block = most_constrained(puzzle, @current.value, @order) else return :found(@current.value)
 
-  // New slots are all alike, so only one is tried.
   untried_before = @untried.size
-  for slot in reverse 0..min(@current.slots.size + 1, @max_slots) {
-    if @current.value.can_place(puzzle, block, slot) {
-      @untried.push(Branch { draft: @current, block, slot })
+  add_branches(edit @untried, puzzle, @current, block, @max_slots)
+  prove every timetable: List<List<Int>> {
+    if is_wanted(puzzle, @max_slots, timetable) {
+      any branch in @untried { branch.leads_to(puzzle, timetable) }
     }
   }
 
@@ -78,11 +107,53 @@ pub fn Attempt.step(edit self, puzzle: Puzzle) -> Progress {
   :unfinished
 }
 
+// Adds a branch for each slot that the block can go in. New slots are all alike, so only one is
+// tried.
+fn add_branches(
+  edit untried: List<Branch>,
+  puzzle: Puzzle,
+  draft: Frozen<Draft>,
+  block: Size,
+  max_slots: Int,
+) {
+  proved require draft.value.is_valid(puzzle),
+    draft.waiting.has(block),
+    draft.slots.size <= max_slots
+  proved require every branch in untried { branch.is_valid(puzzle, max_slots) }
+  claim every branch in untried { branch.is_valid(puzzle, max_slots) }
+  claim untried.size >= old untried.size
+    and every at, branch in old untried { identical(untried[at], branch) }
+  claim every timetable: List<List<Int>> {
+    if is_wanted(puzzle, max_slots, timetable) and draft.value.leads_to(timetable) {
+      any branch in untried { branch.leads_to(puzzle, timetable) }
+    }
+  } by {
+    next_step_is_open(puzzle, draft.value, block, timetable)
+    prove has_branch(untried, draft, block, draft.value.slot_for(puzzle.blocks[block], timetable))
+  }
+
+  choices = min(draft.slots.size + 1, max_slots)
+  for slot in reverse 0..choices {
+    invariant every done in slot..choices {
+      if draft.value.can_place(puzzle, block, done) { has_branch(untried, draft, block, done) }
+    }
+
+    if draft.value.can_place(puzzle, block, slot) { untried.push(Branch { draft, block, slot }) }
+  }
+}
+
+spec fn has_branch(branches: [Branch], draft: Frozen<Draft>, block: Int, slot: Int) -> Bool {
+  any branch in branches {
+    identical(branch.draft, draft) and branch.block == block and branch.slot == slot
+  }
+}
+
 // If a few blocks can't be placed, that's found out again for each way of placing the others that
 // come before them. So now and then the search starts again, with the most troublesome blocks
 // first. It waits four times as long each time, so it still gets to the end.
 fn Attempt.learn_from(edit self, puzzle: Puzzle, stuck: Size) {
-  proved require @is_valid(puzzle), stuck < puzzle.blocks.size
+  proved require @is_valid(puzzle), stuck < puzzle.blocks.size, @has_missed_nothing(puzzle)
+  claim @has_missed_nothing(puzzle)
   claim @is_valid(puzzle) and @max_slots == old @max_slots
 
   @blame[stuck] += 1.0

@@ -16,7 +16,9 @@ import ./query { check_weights }
 import ./rules
 import ./search
 import ./timetable_lemmas { reason_rules_out }
-import ./timetable_terms { is_in_order, is_timetable, is_true_reason, makes_sense }
+import ./timetable_terms {
+  is_floor, is_high_enough, is_in_order, is_timetable, is_true_reason, makes_sense,
+}
 
 pub type Effort = planner.Effort
 pub type Graph = graph.Graph
@@ -88,6 +90,11 @@ pub fn timetable(
     is_timetable(graph, rules, result.slots) and is_in_order(result.slots)
   }
 
+  claim if succeeds {
+    is_floor(graph, rules, result.floor) and is_high_enough(graph, rules, result.floor)
+  }
+
+  claim if succeeds and effort is :unlimited { result.floor == result.slots.size }
   claim (fails Problem(_))
     == (not makes_sense(graph, rules) or effort is :up_to(units) and units < 0)
   claim if fails NoTimetable(reason) { is_true_reason(graph, rules, reason) }

@@ -1,8 +1,8 @@
 // A timetable in the making. Its slots always keep the rules, but some blocks may still be waiting.
 
 import bitset { BitSet }
-import ./bundle { Bundle, adding_keeps_rules }
-import ./puzzle { Puzzle, block_is_whole }
+import ./bundle { Bundle, adding_keeps_rules, slot_mates_admit }
+import ./puzzle { Puzzle, block_has_home, block_is_whole }
 import ./timetable_terms { is_ascending, is_in_order, is_slot, is_timetable }
 import ./timetable_lemmas { sorting_keeps_slot }
 
@@ -22,6 +22,19 @@ pub spec fn Draft.is_valid(self, puzzle: Puzzle) -> Bool {
 
 pub spec fn Draft.is_finished(self, puzzle: Puzzle) -> Bool {
   @is_valid(puzzle) and every block: Int { not @waiting.has(block) }
+}
+
+// Each of the draft's slots is part of a different one of the timetable's.
+pub spec fn Draft.leads_to(self, timetable: [List<Int>]) -> Bool {
+  (every slot in @slots { slot.value.is_whole_in(timetable) })
+    and @slots.all_distinct(slot => slot.value.home(timetable))
+}
+
+// Where a block has to go if the draft is still to lead to the timetable.
+pub spec fn Draft.slot_for(self, block: Bundle, timetable: [List<Int>]) -> Int {
+  claim 0 <= result <= @slots.size
+
+  @slots.find_where(slot => slot.value.home(timetable) == block.home(timetable)) else @slots.size
 }
 
 pub fn Draft.new(puzzle: Puzzle) -> Draft {
@@ -63,6 +76,18 @@ pub fn Draft.place(edit self, puzzle: Puzzle, block: Size, slot: Size) {
   claim @is_valid(puzzle) and @slots.size == max(old @slots.size, slot + 1)
   claim every other: Int {
     @waiting.has(other) == ((old @waiting).has(other) and other != block)
+  }
+
+  claim every timetable: List<List<Int>> {
+    if is_timetable(puzzle.graph, puzzle.rules, timetable)
+        and (old self).leads_to(timetable)
+        and slot == (old self).slot_for(puzzle.blocks[block], timetable) {
+      @leads_to(timetable)
+    }
+  } by {
+    block_has_home(puzzle, timetable, block)
+    prove @slots[slot].value.home(timetable) == puzzle.blocks[block].home(timetable)
+    prove @slots[slot].value.is_whole_in(timetable)
   }
 
   if slot == @slots.size {
@@ -145,4 +170,36 @@ pub fn Draft.sorted_slots(self, puzzle: ProofOnly<Puzzle>) -> List<List<Int>> {
   }
 
   sorted.sorted_by(members => members[0])
+}
+
+// A draft that leads to a timetable can always take the next step towards it.
+pub proof fn next_step_is_open(puzzle: Puzzle, draft: Draft, block: Size, timetable: [List<Int>]) {
+  require draft.is_valid(puzzle), draft.waiting.has(block)
+  require is_timetable(puzzle.graph, puzzle.rules, timetable), draft.leads_to(timetable)
+
+  spec bundle = puzzle.blocks[block]
+  spec slot = draft.slot_for(bundle, timetable)
+  claim if slot < draft.slots.size {
+    draft.slots[slot].value.admits(bundle, puzzle.rules)
+  } else {
+    slot < timetable.size
+  }
+
+  block_has_home(puzzle, timetable, block)
+  if slot < draft.slots.size {
+    prove every item in bundle.members { not draft.slots[slot].members.has(item) } by {
+      prove puzzle.block_of[item] == block
+      count_range(draft.slots, other => other.members.has(item))
+    }
+
+    slot_mates_admit(
+      puzzle.graph,
+      puzzle.rules,
+      draft.slots[slot].value,
+      bundle,
+      timetable[bundle.home(timetable)],
+    )
+  } else {
+    pigeonhole_in_range(draft.slots, other => other.value.home(timetable), 0, timetable.size)
+  }
 }

@@ -6,7 +6,7 @@ import ./floors { quick_floor }
 import ./puzzle { Puzzle }
 import ./query { Problem }
 import ./repair { Repair }
-import ./timetable_terms { is_in_order, is_timetable }
+import ./timetable_terms { is_floor, is_high_enough, is_in_order, is_timetable }
 
 pub data Timetable {
   // Each slot's positions in ascending order, with the slots in order of their first.
@@ -32,10 +32,13 @@ const step_overhead = 100
 // takes the same steps and then some more, and can't end with more slots.
 pub fn plan(puzzle: Puzzle, effort: Effort) -> Timetable {
   claim is_timetable(puzzle.graph, puzzle.rules, result.slots) and is_in_order(result.slots)
+  claim is_floor(puzzle.graph, puzzle.rules, result.floor)
+  claim is_high_enough(puzzle.graph, puzzle.rules, result.floor)
+  claim if effort is :unlimited { result.floor == result.slots.size }
 
   var planner = Planner.new(puzzle), spent: i128 = 0
   while planner.floor < planner.best.slots.size {
-    invariant planner.is_valid(puzzle)
+    invariant planner.is_valid(puzzle) and is_high_enough(puzzle.graph, puzzle.rules, planner.floor)
 
     if effort is :up_to(units) {
       if spent >= units { break }
@@ -64,13 +67,15 @@ spec fn Planner.is_valid(self, puzzle: Puzzle) -> Bool {
   puzzle.is_order(@order)
     and @best.is_finished(puzzle)
     and @attempt.is_valid(puzzle)
+    and @attempt.has_missed_nothing(puzzle)
+    and is_floor(puzzle.graph, puzzle.rules, @floor)
     and @attempt.max_slots == @floor
     and @repair.is_valid(puzzle)
     and (@floor >= @best.slots.size or @repair.slot_count() < @best.slots.size)
 }
 
 fn Planner.new(puzzle: Puzzle) -> Planner {
-  claim result.is_valid(puzzle)
+  claim result.is_valid(puzzle) and is_high_enough(puzzle.graph, puzzle.rules, result.floor)
 
   order = puzzle.hardest_first()
   floor = quick_floor(puzzle, order)
