@@ -1,6 +1,7 @@
 // Looks for a timetable within some number of slots by trying every way, so that if it finds none,
 // there is none. It works depth first, and always places the block that has the fewest choices.
 
+import ./definitions { is_in }
 import ./draft { Draft, next_step_is_open }
 import ./puzzle { Puzzle }
 import ./timetable_terms { is_floor, is_timetable }
@@ -17,7 +18,7 @@ pub type Attempt {
   // How often each block has had nowhere to go. This only guides the search.
   blame: List<F64>,
   // How many dead ends it takes to start again, and how many of those are left.
-  patience: Int = first_patience,
+  pub readonly patience: Int = first_patience,
   patience_left: Int = first_patience,
 }
 
@@ -27,6 +28,7 @@ pub type Progress = unfinished | found(Draft) | impossible
 
 pub spec fn Attempt.is_valid(self, puzzle: Puzzle) -> Bool {
   puzzle.is_order(@order)
+    and @patience > 0
     and @blame.size == puzzle.blocks.size
     and @current.value.is_valid(puzzle)
     and @current.slots.size <= @max_slots
@@ -61,6 +63,26 @@ spec fn Branch.leads_to(self, puzzle: Puzzle, timetable: [List<Int>]) -> Bool {
     and @slot == @draft.value.slot_for(puzzle.blocks[@block], timetable)
 }
 
+// At least the number of steps that are left, unless the search starts again.
+pub spec fn Attempt.work_left(self, puzzle: Puzzle) -> Int {
+  claim result >= 0
+
+  tree_size(@max_slots, @current.value.waiting_count(puzzle))
+    + work_in(@untried, puzzle, @max_slots)
+}
+
+spec fn work_in(branches: [Branch], puzzle: Puzzle, max_slots: Int) -> Int {
+  claim result >= 0
+
+  branches.sum(branch => tree_size(max_slots, branch.draft.value.waiting_count(puzzle) - 1))
+}
+
+spec fn tree_size(width: Int, depth: Int) -> Int {
+  claim result >= 1
+
+  if depth <= 0 or width <= 0 { 1 } else { 1 + width * tree_size(width, depth - 1) }
+}
+
 pub fn Attempt.new(puzzle: Puzzle, max_slots: Int, take order: List<Size>) -> Attempt {
   proved require puzzle.is_order(order), max_slots >= 0
   claim result.is_valid(puzzle)
@@ -86,6 +108,11 @@ pub fn Attempt.step(edit self, puzzle: Puzzle) -> Progress {
   }
 
   claim @is_valid(puzzle) and @max_slots == old @max_slots
+  claim if result is :unfinished {
+    @patience > old @patience
+      or (@patience == old @patience and @work_left(puzzle) < (old self).work_left(puzzle))
+  }
+
   claim if result is :found(draft) { draft.is_finished(puzzle) and draft.slots.size <= @max_slots }
 
   block = most_constrained(puzzle, @current.value, @order) else return :found(@current.value)
@@ -121,6 +148,9 @@ fn add_branches(
     draft.slots.size <= max_slots
   proved require every branch in untried { branch.is_valid(puzzle, max_slots) }
   claim every branch in untried { branch.is_valid(puzzle, max_slots) }
+  claim work_in(untried, puzzle, max_slots)
+    < work_in(old untried, puzzle, max_slots)
+      + tree_size(max_slots, draft.value.waiting_count(puzzle))
   claim untried.size >= old untried.size
     and every at, branch in old untried { identical(untried[at], branch) }
   claim every timetable: List<List<Int>> {
@@ -132,8 +162,16 @@ fn add_branches(
     prove has_branch(untried, draft, block, draft.value.slot_for(puzzle.blocks[block], timetable))
   }
 
+  spec depth = draft.value.waiting_count(puzzle)
+  prove depth > 0 by {
+    prove is_in(draft.waiting, range_list(0, puzzle.blocks.size)[block])
+  }
+
   choices = min(draft.slots.size + 1, max_slots)
   for slot in reverse 0..choices {
+    invariant work_in(untried, puzzle, max_slots)
+      <= work_in(old untried, puzzle, max_slots)
+        + (choices - slot) * tree_size(max_slots, depth - 1)
     invariant every done in slot..choices {
       if draft.value.can_place(puzzle, block, done) { has_branch(untried, draft, block, done) }
     }
@@ -154,6 +192,8 @@ spec fn has_branch(branches: [Branch], draft: Frozen<Draft>, block: Int, slot: I
 fn Attempt.learn_from(edit self, puzzle: Puzzle, stuck: Size) {
   proved require @is_valid(puzzle), stuck < puzzle.blocks.size, @has_missed_nothing(puzzle)
   claim @has_missed_nothing(puzzle)
+  claim @patience > old @patience
+    or (@patience == old @patience and @work_left(puzzle) == (old self).work_left(puzzle))
   claim @is_valid(puzzle) and @max_slots == old @max_slots
 
   @blame[stuck] += 1.0

@@ -2,6 +2,7 @@
 
 import bitset { BitSet }
 import ./bundle { Bundle, adding_keeps_rules, slot_mates_admit }
+import ./definitions { is_in }
 import ./puzzle { Puzzle, block_has_home, block_is_whole }
 import ./timetable_terms { is_ascending, is_in_order, is_slot, is_timetable }
 import ./timetable_lemmas { sorting_keeps_slot }
@@ -22,6 +23,10 @@ pub spec fn Draft.is_valid(self, puzzle: Puzzle) -> Bool {
 
 pub spec fn Draft.is_finished(self, puzzle: Puzzle) -> Bool {
   @is_valid(puzzle) and every block: Int { not @waiting.has(block) }
+}
+
+pub spec fn Draft.waiting_count(self, puzzle: Puzzle) -> Int {
+  range_list(0, puzzle.blocks.size).count(block => is_in(@waiting, block))
 }
 
 // Each of the draft's slots is part of a different one of the timetable's.
@@ -76,6 +81,15 @@ pub fn Draft.place(edit self, puzzle: Puzzle, block: Size, slot: Size) {
   claim @is_valid(puzzle) and @slots.size == max(old @slots.size, slot + 1)
   claim every other: Int {
     @waiting.has(other) == ((old @waiting).has(other) and other != block)
+  }
+
+  claim @waiting_count(puzzle) == (old self).waiting_count(puzzle) - 1 by {
+    count_differs_at(
+      range_list(0, puzzle.blocks.size),
+      block,
+      other => is_in(@waiting, other),
+      other => is_in(old @waiting, other),
+    )
   }
 
   claim every timetable: List<List<Int>> {

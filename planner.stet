@@ -38,6 +38,12 @@ pub fn plan(puzzle: Puzzle, effort: Effort) -> Timetable {
 
   var planner = Planner.new(puzzle), spent: i128 = 0
   while planner.floor < planner.best.slots.size {
+    decreases (
+      max(planner.gap(), 0),
+      Int.max_value() - planner.attempt.patience,
+      planner.attempt.work_left(puzzle),
+      max(planner.repair_credit, 0),
+    )
     invariant planner.is_valid(puzzle) and is_high_enough(puzzle.graph, puzzle.rules, planner.floor)
 
     if effort is :up_to(units) {
@@ -74,6 +80,19 @@ spec fn Planner.is_valid(self, puzzle: Puzzle) -> Bool {
     and (@floor >= @best.slots.size or @repair.slot_count() < @best.slots.size)
 }
 
+spec fn Planner.gap(self) -> Int { @best.slots.size - @floor }
+
+// The step closed some of the gap, moved the attempt on, or else used up some of the repair's turn.
+spec fn Planner.is_ahead_of(self, before: Planner, puzzle: Puzzle) -> Bool {
+  if @gap() != before.gap() { return @gap() < before.gap() }
+  if @attempt.patience != before.attempt.patience {
+    return @attempt.patience > before.attempt.patience
+  }
+
+  @attempt.work_left(puzzle) < before.attempt.work_left(puzzle)
+    or (identical(@attempt, before.attempt) and max(@repair_credit, 0) < before.repair_credit)
+}
+
 fn Planner.new(puzzle: Puzzle) -> Planner {
   claim result.is_valid(puzzle) and is_high_enough(puzzle.graph, puzzle.rules, result.floor)
 
@@ -90,13 +109,15 @@ fn Planner.new(puzzle: Puzzle) -> Planner {
 }
 
 fn Planner.step_cost(self, puzzle: Puzzle) -> i128 {
+  claim 0 < result < 1 << 120
+
   step_overhead
     + if @repair_credit > 0 { Repair.step_cost(puzzle) } else { @attempt.step_cost(puzzle) }
 }
 
 fn Planner.step(edit self, puzzle: Puzzle) {
   proved require @is_valid(puzzle), @floor < @best.slots.size
-  claim @is_valid(puzzle)
+  claim @is_valid(puzzle) and @is_ahead_of(old self, puzzle)
 
   // No step lengthens the timetable or lowers the floor.
   claim @best.slots.size <= old @best.slots.size and @floor >= old @floor
