@@ -129,25 +129,49 @@ pub fn Draft.place(edit self, puzzle: Puzzle, block: Size, slot: Size) {
   @waiting.remove(block)
 }
 
-// Sends the slot's blocks back to wait. The last slot takes its position.
-pub fn Draft.remove_slot(edit self, puzzle: Puzzle, slot: Size) {
-  proved require @is_valid(puzzle), slot < @slots.size
-  claim @is_valid(puzzle) and @slots.size == old @slots.size - 1
-  claim every item, block in puzzle.block_of {
-    @waiting.has(block) == ((old @waiting).has(block) or (old @slots)[slot].members.has(item))
+// Makes a slot again, with the newcomer first and then whichever of its blocks still fit. Returns
+// the others, which go back to wait.
+pub fn Draft.force(edit self, puzzle: Puzzle, newcomer: Size, slot: Size) -> List<Size> {
+  proved require @is_valid(puzzle), @waiting.has(newcomer), slot < @slots.size
+  claim @is_valid(puzzle) and @slots.size == old @slots.size
+  claim every block in result { block < puzzle.blocks.size }
+
+  residents = @remove_slot(puzzle, slot)
+  remade = @slots.size
+  @place(puzzle, newcomer, remade)
+  var evicted = List<Size>()
+  for done, resident in residents {
+    invariant @is_valid(puzzle) and @slots.size == remade + 1
+    invariant every at in done..residents.size { @waiting.has(residents[at]) }
+    invariant every block in evicted { block < puzzle.blocks.size }
+
+    if @can_place(puzzle, resident, remade) {
+      @place(puzzle, resident, remade)
+    } else {
+      evicted.push(resident)
+    }
   }
 
+  evicted
+}
+
+// Sends the slot's blocks back to wait, and returns them. The last slot takes its position.
+pub fn Draft.remove_slot(edit self, puzzle: Puzzle, slot: Size) -> List<Size> {
+  proved require @is_valid(puzzle), slot < @slots.size
+  claim @is_valid(puzzle) and @slots.size == old @slots.size - 1
+  claim were_freed(result, old @waiting, @waiting)
+
   removed = @slots.swap_remove(slot)
-  spec slots = @slots
+  var freed = List<Size>()
   for done, item in removed.members {
-    invariant identical(@slots, slots)
+    invariant were_freed(freed, old @waiting, @waiting)
     invariant every block: Int {
       @waiting.has(block)
         == ((old @waiting).has(block)
           or any at in 0..done { puzzle.block_of[removed.members[at]] == block })
     }
 
-    @waiting.add(puzzle.block_of[item])
+    if @waiting.add(puzzle.block_of[item]) { freed.push(puzzle.block_of[item]) }
   }
 
   prove every item, block in puzzle.block_of {
@@ -159,6 +183,16 @@ pub fn Draft.remove_slot(edit self, puzzle: Puzzle, slot: Size) {
       block_is_whole(puzzle, removed.members, item, other)
     }
   }
+
+  freed
+}
+
+spec fn were_freed(blocks: [Size], before: BitSet, after: BitSet) -> Bool {
+  blocks.all_distinct(block => block)
+    and (every block in blocks { after.has(block) and not before.has(block) })
+    and every block: Int {
+      if before.has(block) { after.has(block) }
+    }
 }
 
 // Each slot's positions in ascending order, with the slots in order of their first.

@@ -35,6 +35,7 @@ pub fn plan(puzzle: Puzzle, effort: Effort) -> Timetable {
   claim is_floor(puzzle.graph, puzzle.rules, result.floor)
   claim is_high_enough(puzzle.graph, puzzle.rules, result.floor)
   claim if effort is :unlimited { result.floor == result.slots.size }
+  claim terminates
 
   var planner = Planner.new(puzzle), spent: i128 = 0
   while planner.floor < planner.best.slots.size {

@@ -84,7 +84,9 @@ pub spec fn Puzzle.is_order(self, order: [Size]) -> Bool {
 
 // A slot has all of a block, or none of it.
 pub proof fn block_is_whole(puzzle: Puzzle, slot: [Int], a: Int, b: Int) {
-  require keeps_together(puzzle.rules.together, slot), slot.size <= 1 << 48
+  require keeps_together(puzzle.rules.together, slot),
+    every item in slot { 0 <= item < puzzle.block_of.size },
+    slot.size <= 1 << 48
   require 0 <= a < puzzle.block_of.size, 0 <= b < puzzle.block_of.size
   claim if puzzle.block_of[a] == puzzle.block_of[b] { slot.has(a) == slot.has(b) }
 

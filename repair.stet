@@ -26,7 +26,7 @@ pub fn Repair.new(puzzle: Puzzle, take draft: Draft) -> Repair {
   claim result.is_valid(puzzle) and result.slot_count() == max((old draft).slots.size - 1, 0)
 
   if draft.slots.find_min_by(slot => slot.members.size) is some(smallest) {
-    draft.remove_slot(puzzle, smallest)
+    _ = draft.remove_slot(puzzle, smallest)
   }
 
   Repair { draft, prices: List.filled(puzzle.blocks.size, 1.0), next_block: 0 }
@@ -46,29 +46,17 @@ pub fn Repair.step(edit self, puzzle: Puzzle) -> Draft? {
   block =
     @draft.waiting.first_from(@next_block) else @draft.waiting.first_from(0) else return @draft
   @next_block = block + 1
-  slot = try @draft.slots.find_min_by(slot => eviction_cost(puzzle, slot.value, block, @prices))
-
-  // The slot is made again, with the newcomer first and then whichever blocks still fit.
-  residents = copy @draft.slots[slot].members
-  @draft.remove_slot(puzzle, slot)
-  remade = @draft.slots.size
-  @draft.place(puzzle, block, remade)
-  for done, item in residents {
-    invariant @is_valid(puzzle) and @draft.slots.size == remade + 1
-    invariant every at in done..residents.size {
-      if puzzle.block_led_by(residents[at]) is some(later) { @draft.waiting.has(later) }
-    }
-
-    resident = puzzle.block_led_by(item) else continue
-    prove every at in done + 1..residents.size { puzzle.block_led_by(residents[at]) != resident }
-    if @draft.can_place(puzzle, resident, remade) {
-      @draft.place(puzzle, resident, remade)
-    } else {
-      raise_price(edit @prices, resident)
-    }
-  }
-
+  slot = try cheapest_slot(puzzle, @draft, block, @prices)
+  for evicted in @draft.force(puzzle, block, slot) { raise_price(edit @prices, evicted) }
   none
+}
+
+fn cheapest_slot(puzzle: Puzzle, draft: Draft, block: Size, prices: [F64]) -> Int? {
+  proved require draft.is_valid(puzzle)
+  proved require block < puzzle.blocks.size, prices.size == puzzle.blocks.size
+  claim if result is some(slot) { 0 <= slot < draft.slots.size }
+
+  draft.slots.find_min_by(slot => eviction_cost(puzzle, slot.value, block, prices))
 }
 
 // Old evictions fade, or a new one would come to make too little difference to get the search
@@ -82,7 +70,7 @@ fn raise_price(edit prices: [F64], block: Size) {
   }
 }
 
-// The price of the blocks that would leave the slot if it were made again for this one.
+// The price of the blocks that `Draft.force` would evict from the slot for this one.
 fn eviction_cost(puzzle: Puzzle, slot: Bundle, block: Size, prices: [F64]) -> F64 {
   proved require slot.is_valid(puzzle.graph, puzzle.rules)
   proved require block < puzzle.blocks.size, prices.size == puzzle.blocks.size

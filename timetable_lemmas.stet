@@ -34,6 +34,7 @@ pub proof fn has_home(graph: Graph, rules: Rules, slots: [List<Int>], item: Int)
 
 pub proof fn shares_slot(together: [List<Int>], a: Int, b: Int, slot: [Int]) {
   require must_share(together, a, b), keeps_together(together, slot), slot.size <= 1 << 48
+  require every item in slot { 0 <= item <= Int.max_value() }
   claim slot.has(a) == slot.has(b)
 }
 

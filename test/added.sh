@@ -12,9 +12,9 @@ cd "$work/caller"
 cat > src/main.stet <<'END'
 must only panic explicitly
 
-import local/cliques { Graph, Query }
+import local/cliques { Graph, Query, Rules }
 
-fn use_each_call(numbers: [Int], weights: [Int], query: Query) -> Bool {
+fn use_each_call(numbers: [Int], weights: [Int], query: Query, rules: Rules) -> Bool {
   claim never panics
   claim terminates
 
@@ -27,6 +27,7 @@ fn use_each_call(numbers: [Int], weights: [Int], query: Query) -> Bool {
 
   cliques.groups(graph, query).list().has(cliques.groups(graph, query).first() else [])
     and cliques.heaviest_group(graph, weights, query)?.members.size == largest
+    and cliques.timetable(graph, rules, :unlimited).floor <= largest
 }
 
 data TooManyCalls {}
@@ -43,7 +44,7 @@ fn graph_by_unruly_test(words: [Str]) -> Graph {
 }
 
 fn main() {
-  Console.print("{use_each_call([1, 2, 3], [1, 1, 1], Query {})}")
+  Console.print("{use_each_call([1, 2, 3], [1, 1, 1], Query {}, Rules {})}")
   Console.print("{graph_by_unruly_test(["a", "b"]).item_count()}")
 }
 END

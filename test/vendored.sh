@@ -24,6 +24,7 @@ fn main() {
   graph = Graph.of([1, 2, 3], (a, b) => a % 2 == b % 2)
   if cliques.groups(graph).first() is some(group) { Console.print("{group}") }
   if cliques.heaviest_group(graph, [1, 5, 1]) is some(best) { Console.print("{best.members}") }
+  Console.print("{cliques.timetable(graph, effort: :unlimited).slots}")
 }
 END
 
