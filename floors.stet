@@ -3,7 +3,7 @@
 import bitset { BitSet }
 import ./bundle { slot_mates_admit }
 import ./puzzle { Puzzle, block_has_home }
-import ./timetable_lemmas { clash_needs_two, part_fits, shared_out }
+import ./timetable_lemmas { clash_needs_two, few_heavy_items_fit, part_fits, shared_out }
 import ./timetable_terms {
   any_pair_clashes, is_floor, is_high_enough, is_timetable, item_weight, slot_weight, weight_limit,
 }
@@ -14,7 +14,7 @@ pub fn quick_floor(puzzle: Puzzle, order: [Size]) -> Int {
   claim result >= 0 and is_floor(puzzle.graph, puzzle.rules, result)
   claim is_high_enough(puzzle.graph, puzzle.rules, result)
 
-  by_limits = max(by_rooms(puzzle), by_seats(puzzle))
+  by_limits = max(by_rooms(puzzle), max(by_seats(puzzle), by_heavy_items(puzzle)))
   by_clashes = max(by_rivals(puzzle, order), if has_clash(puzzle) { 2 } else { 0 })
   max(by_limits, by_clashes)
 }
@@ -63,6 +63,31 @@ fn by_seats(puzzle: Puzzle) -> Int {
   }
 
   if limit == 0 { 0 } else { Int((total + limit - 1) / limit) }
+}
+
+// A slot of 100 seats takes only two classes of 34 or more, whatever the total weight suggests. The
+// search could only find that out by trying every way to pair them.
+fn by_heavy_items(puzzle: Puzzle) -> Int {
+  claim is_floor(puzzle.graph, puzzle.rules, result)
+
+  seats = puzzle.rules.seats else return 0
+  var floor = 0
+  for threshold in Set.of(seats.weights) {
+    invariant is_floor(puzzle.graph, puzzle.rules, floor)
+
+    if not (0 < threshold <= seats.limit) { continue }
+    heavy = seats.weights.count(weight => weight >= threshold)
+    needed = heavy.ceil_div(seats.limit / threshold)
+    prove every slots: List<List<Int>> {
+      if is_timetable(puzzle.graph, puzzle.rules, slots) { needed <= slots.size }
+    } by {
+      few_heavy_items_fit(puzzle.graph, puzzle.rules, seats, slots, threshold)
+    }
+
+    floor = max(floor, needed)
+  }
+
+  floor
 }
 
 // Greedily chooses blocks of which no two can share a slot.

@@ -3,7 +3,7 @@
 import ./definitions { includes }
 import ./graph { Graph }
 import ./lemmas { sum_of_part }
-import ./rules { NoTimetable, Rules }
+import ./rules { NoTimetable, Rules, Seats }
 import ./timetable_terms {
   home, is_ascending, is_slot, is_timetable, is_true_reason, item_weight, keeps_together,
   makes_sense, must_share, slot_weight, weight_limit,
@@ -129,4 +129,44 @@ pub proof fn clash_needs_two(graph: Graph, rules: Rules, a: Int, b: Int) {
     has_home(graph, rules, slots, a)
     has_home(graph, rules, slots, b)
   }
+}
+
+pub proof fn few_heavy_items_fit(
+  graph: Graph,
+  rules: Rules,
+  seats: Seats,
+  slots: [List<Int>],
+  threshold: Int,
+) {
+  require makes_sense(graph, rules),
+    rules.seats == seats,
+    is_timetable(graph, rules, slots),
+    threshold > 0
+  claim seats.weights.count(weight => weight >= threshold) <= (seats.limit / threshold) * slots.size
+
+  prove every slot in slots {
+    slot.sum(item => Int(item_weight(rules, item) >= threshold)) <= seats.limit / threshold
+  } by {
+    sum_scaled(
+      slot,
+      threshold,
+      item => Int(item_weight(rules, item) >= threshold),
+      item => threshold * Int(item_weight(rules, item) >= threshold),
+    )
+    sum_le(
+      slot,
+      item => threshold * Int(item_weight(rules, item) >= threshold),
+      item => item_weight(rules, item),
+    )
+  }
+
+  shared_out(
+    graph,
+    rules,
+    slots,
+    item => Int(item_weight(rules, item) >= threshold),
+    seats.limit / threshold,
+  )
+  prove seats.weights.count(weight => weight >= threshold)
+    == range_list(0, graph.item_count()).sum(item => Int(item_weight(rules, item) >= threshold))
 }

@@ -29,3 +29,8 @@ test "the floor counts items of which no two can share a slot" {
   expect floor_of(triples(9)) == 3
   expect floor_of(all_compatible(9), Rules { seats: Seats { weights: [6; 9], limit: 10 } }) == 9
 }
+
+test "the floor counts items so heavy that a slot takes only a few" {
+  weights = numbers(41).map(item => 34 + item % 5) + [0, 1]
+  expect floor_of(all_compatible(43), Rules { seats: Seats { weights, limit: 100 } }) == 21
+}
