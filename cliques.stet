@@ -17,7 +17,7 @@ import ./rules
 import ./search
 import ./timetable_lemmas { reason_rules_out }
 import ./timetable_terms {
-  is_floor, is_high_enough, is_in_order, is_timetable, is_true_reason, makes_sense,
+  is_floor, is_high_enough, is_in_order, is_timetable, is_true_problem, is_true_reason, makes_sense,
 }
 
 pub type Effort = planner.Effort
@@ -97,6 +97,7 @@ pub fn timetable(
   claim if succeeds and effort is :unlimited { result.floor == result.slots.size }
   claim (fails Problem(_))
     == (not makes_sense(graph, rules) or effort is :up_to(units) and units < 0)
+  claim if fails Problem(problem) { is_true_problem(graph, rules, effort, problem) }
   claim if fails NoTimetable(reason) { is_true_reason(graph, rules, reason) }
   claim if fails NoTimetable(_) {
     every slots: List<List<Int>> { not is_timetable(graph, rules, slots) }

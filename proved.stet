@@ -1,10 +1,11 @@
 // This file is only here for its proofs. It has no "pub module" line, so the package's users can't
 // import it.
 
-import ./cliques { Graph, Query, WeightedGroup }
+import ./cliques { Effort, Graph, Query, Rules, Timetable, WeightedGroup }
 import ./definitions { group_weight, is_maximal, qualifies, same_members }
 import ./graph as graph_module
 import ./lemmas { same_when_ascending }
+import ./timetable_terms { is_slot, is_timetable, makes_sense }
 
 pub data NoAnswerFor { a: Int, b: Int }
 
@@ -167,4 +168,63 @@ pub fn heaviest_and_listing(
   }
 
   (best, listing)
+}
+
+// A timetable never loses or repeats an item, puts two that clash in one slot, splits a list that
+// must share, or overfills a slot.
+pub fn timetable_is_safe(graph: Graph, rules: Rules, effort: Effort) -> List<List<Int>> {
+  claim if succeeds {
+    every item in 0..graph.item_count() { result.count(slot => slot.has(item)) == 1 }
+  }
+
+  claim if succeeds {
+    every slot in result { passes_by_hand(graph, rules, slot) }
+  }
+
+  slots = cliques.timetable(graph, rules, effort).slots
+  prove every slot in slots { passes_by_hand(graph, rules, slot) } by {
+    same_check(graph, rules, slot)
+  }
+
+  slots
+}
+
+// If I've made a timetable by hand, I'm never told that there's none, or that it has too few slots
+// to be possible. With no limit on effort, I'm never given a longer one.
+pub fn timetable_beside_mine(
+  graph: Graph,
+  rules: Rules,
+  effort: Effort,
+  mine: List<List<Int>>,
+) -> Timetable {
+  proved require makes_sense(graph, rules), if effort is :up_to(units) { units >= 0 }
+  proved require every item in 0..graph.item_count() { mine.count(slot => slot.has(item)) == 1 }
+  proved require every slot in mine { passes_by_hand(graph, rules, slot) }
+  claim succeeds and result.floor <= mine.size
+  claim if succeeds and effort is :unlimited { result.slots.size <= mine.size }
+
+  prove every slot in mine { is_slot(graph, rules, slot) } by { same_check(graph, rules, slot) }
+  prove is_timetable(graph, rules, mine)
+  cliques.timetable(graph, rules, effort)
+}
+
+spec fn passes_by_hand(graph: Graph, rules: Rules, slot: [Int]) -> Bool {
+  (every i, item in slot {
+    0 <= item < graph.item_count() and every j in 0..i { graph.are_compatible(slot[j], item) }
+  })
+    and (every list in rules.together {
+      every a in list {
+        every b in list {
+          if slot.has(a) { slot.has(b) }
+        }
+      }
+    })
+    and slot.size <= rules.rooms
+    and if rules.seats is some(seats) {
+      slot.sum(item => seats.weights.get(item) else 0) <= seats.limit
+    }
+}
+
+proof fn same_check(graph: Graph, rules: Rules, slot: [Int]) {
+  claim passes_by_hand(graph, rules, slot) == is_slot(graph, rules, slot)
 }

@@ -2,6 +2,8 @@
 
 import ./definitions { is_clique, weight_of }
 import ./graph { Graph }
+import ./planner { Effort }
+import ./query { Problem }
 import ./rules { NoTimetable, Rules }
 
 // The slots and their items can be in any order.
@@ -97,6 +99,21 @@ pub spec fn makes_sense(graph: Graph, rules: Rules) -> Bool {
         and seats.weights.size == graph.item_count()
         and every weight in seats.weights { weight >= 0 }
     }
+}
+
+pub spec fn is_true_problem(graph: Graph, rules: Rules, effort: Effort, problem: Problem) -> Bool {
+  match problem {
+    :no_such_item(position) => not (0 <= position < graph.item_count())
+      and any list in rules.together { list.has(position) }
+    :negative_weight(position) => item_weight(rules, position) < 0
+    :wrong_weight_count(given, needed) => rules.seats is some(seats)
+      and given == seats.weights.size
+      and needed == graph.item_count()
+      and given != needed
+    :too_few_rooms(limit) => limit == rules.rooms and limit < 1
+    :negative_weight_limit(limit) => limit == weight_limit(rules) and limit < 0
+    :negative_effort(units) => effort == :up_to(units) and units < 0
+  }
 }
 
 // What the reason says is true, and it only names a limit if there's no clash to name.
