@@ -1,6 +1,6 @@
 // A timetabler looks for courses that can share a slot, because no student takes two of them.
 
-import cliques { Graph, Query }
+import cliques { Graph, Query, Rules, Seats }
 
 data Course { name: Text, students: List<Text> }
 
@@ -33,4 +33,11 @@ fn main() {
   if cliques.heaviest_group(graph, class_sizes) is some(best) {
     Console.print("The busiest has {best.weight} students: {names(courses, best.members)}")
   }
+
+  timetable =
+    cliques.timetable(graph, Rules { rooms: 2, seats: Seats { weights: class_sizes, limit: 4 } })
+  Console.print(
+    "A timetable for two rooms and four seats, which needs at least {timetable.floor} slots:"
+  )
+  for at, slot in timetable.slots { Console.print("  {at + 1}. {names(courses, slot)}") }
 }

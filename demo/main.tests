@@ -12,6 +12,10 @@ test "the demo prints the slots" {
     Those with Chemistry that need at most two rooms:
       Chemistry, English
     The busiest has 5 students: Biology, Drama
+    A timetable for two rooms and four seats, which needs at least 3 slots:
+      1. Algebra, Biology
+      2. Chemistry, English
+      3. Drama
 
     """
 }
