@@ -113,7 +113,7 @@ fn Planner.step_cost(self, puzzle: Puzzle) -> i128 {
   claim 0 < result < 1 << 120
 
   step_overhead
-    + if @repair_credit > 0 { Repair.step_cost(puzzle) } else { @attempt.step_cost(puzzle) }
+    + if @repair_credit > 0 { @repair.step_cost(puzzle) } else { @attempt.step_cost(puzzle) }
 }
 
 fn Planner.step(edit self, puzzle: Puzzle) {

@@ -32,8 +32,13 @@ pub fn Repair.new(puzzle: Puzzle, take draft: Draft) -> Repair {
   Repair { draft, prices: List.filled(puzzle.blocks.size, 1.0), next_block: 0 }
 }
 
-// About how much work a step is, which is to compare one block with each item.
-pub fn Repair.step_cost(puzzle: Puzzle) -> Int { puzzle.graph.item_count() }
+// About how much work a step is. It compares one block with each item, and then reads a row of the
+// graph for each member of a slot. Reading 512 bits takes about as long as a comparison.
+pub fn Repair.step_cost(self, puzzle: Puzzle) -> i128 {
+  items = puzzle.graph.item_count()
+  slot_size = items / max(@draft.slots.size, 1)
+  items + i128(slot_size) * (items / 512)
+}
 
 // Places one block, and returns the draft if no other is then waiting.
 pub fn Repair.step(edit self, puzzle: Puzzle) -> Draft? {
