@@ -1,6 +1,6 @@
 // Runs the package on inputs that are too large for the tests, and prints how long each takes.
 
-import cliques { Graph, Query }
+import cliques { Effort, Graph, Query, Rules, Seats }
 import random
 
 data WrongAnswer { case: Text }
@@ -12,7 +12,7 @@ fn random_graph(size: Int, per_thousand: Int) -> Graph {
   Graph.of(numbers(size), (_, _) => rng.below(1000) < per_thousand)
 }
 
-fn check(case: Str, is_right: fn() -> Bool fails cliques.Problem) {
+fn check(case: Str, is_right: fn() -> Bool fails cliques.Problem | cliques.NoTimetable) {
   start = Clock.monotonic()
   if not is_right() { fail WrongAnswer { case } }
   Console.print("{case}: {Clock.monotonic() - start}")
@@ -23,6 +23,48 @@ fn heaviest_agrees_with_listing(graph: Graph) -> Bool {
   weights = List.filled_by(graph.item_count(), _ => Int(rng.below(1000)))
   for group in cliques.groups(graph) { best = max(best, group.sum(item => weights[item])) }
   cliques.heaviest_group(graph, weights)?.weight == best
+}
+
+fn needs_exactly(slot_count: Int, graph: Graph, rules: Rules, effort: Effort) -> Bool {
+  timetable = cliques.timetable(graph, rules, effort)
+  timetable.slots.size == slot_count and timetable.floor == slot_count
+}
+
+// None of these is settled, so each uses all of the default effort.
+fn is_answered_in_time(per_thousand: Int) -> Bool {
+  var rng = random.new(2)
+  seats = Seats { weights: List.filled_by(300, _ => 20 + Int(rng.below(80))), limit: 600 }
+  graph = random_graph(300, per_thousand)
+  start = Clock.monotonic()
+  timetable = cliques.timetable(graph, Rules { seats })
+  timetable.floor < timetable.slots.size and Clock.monotonic() - start < 10s
+}
+
+fn check_timetables() {
+  for per_thousand in [10, 100, 500] {
+    check(
+      "a timetable for 300, {per_thousand} pairs in 1,000",
+      () => is_answered_in_time(per_thousand),
+    )
+  }
+
+  check("10,000 that all clash", () => {
+    needs_exactly(10_000, Graph.of(numbers(10_000), (_, _) => false), Rules {}, :up_to(0))
+  })
+
+  check("10,000 joined by a chain of lists", () => {
+    together = List.filled_by(9999, at => numbers(2).map(step => 9998 - at + step))
+    needs_exactly(1, Graph.of(numbers(10_000), (_, _) => true), Rules { together }, :up_to(0))
+  })
+
+  check("5,001 that clash in a ring", () => {
+    needs_exactly(
+      3,
+      Graph.of(numbers(5001), (a, b) => b - a is not (1 | 5000)),
+      Rules {},
+      :unlimited,
+    )
+  })
 }
 
 fn main() {
@@ -42,4 +84,5 @@ fn main() {
 
   check("300 items, half the pairs", () => heaviest_agrees_with_listing(random_graph(300, 500)))
   check("20,000 items, 1 pair in 200", () => heaviest_agrees_with_listing(random_graph(20_000, 5)))
+  check_timetables()
 }
