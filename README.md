@@ -2,12 +2,13 @@
 
 Give this package a list of items and a test of whether two go together. It finds the groups in
 which every pair is compatible and which no other item could join, such as courses that can share a
-slot, or proteins that all interact. It runs Bron-Kerbosch search with pivoting, one group at a time.
+slot, or proteins that all interact. It runs Bron-Kerbosch search with pivoting, one group at a
+time. It can also make a whole timetable, which puts each item in one of as few slots as possible.
 
 Add it with `stet add DIR local/cliques`, where DIR is this folder.
 
 ```stet
-import local/cliques { Graph, Query }
+import local/cliques { Graph, Query, Rules }
 
 fn main() {
   words = ["cat", "dog", "emu", "yak", "fox"]
@@ -21,10 +22,15 @@ fn main() {
   if cliques.heaviest_group(graph, [4, 30, 40, 500, 6]) is some(best) {
     Console.print("{best.members} weighs {best.weight}")  // [1, 2, 3] weighs 570
   }
+
+  // At most two words in a slot, and "dog" must be with "yak".
+  timetable = cliques.timetable(graph, Rules { rooms: 2, together: [[1, 3]] })
+  Console.print("{timetable.slots}")  // [[0, 4], [1, 3], [2]]
+  Console.print("No timetable has fewer than {timetable.floor} slots")  // 3
 }
 ```
 
-demo/main.stet is a longer example, which fills a timetable's slots.
+demo/main.stet is a longer example, which makes a timetable for five courses.
 
 ## Calls
 
@@ -34,6 +40,7 @@ demo/main.stet is a longer example, which fills a timetable's slots.
 | `graph.item_count()`, `graph.are_compatible(a, b)` | Read the graph back, by position. |
 | `groups(graph, query)` | Returns a `Search`. Loop over it, or call `next()`, `first()`, `list()` or `count()`. It can be stored, and a copy carries on from the same place. |
 | `heaviest_group(graph, weights, query)` | Returns the `members` and `weight` of the heaviest group that `groups` would list, or none if there's no group. It takes a non-negative Int for each item. The total is an i128, so it can't overflow. |
+| `timetable(graph, rules, effort)` | Returns the `slots` of a timetable, and a `floor` on their number. See "Timetables". |
 
 The query can be left out, and so can each of its fields.
 
@@ -45,6 +52,62 @@ The query can be left out, and so can each of its fields.
 A call fails with a `Problem` if a required position has no item, a weight is negative, or there
 isn't one weight for each item. The same arguments always give the same groups in the same order,
 and break a tie for the heaviest in the same way. With no items, the empty group is the only one.
+
+## Timetables
+
+A timetable is a list of slots. Each item is in exactly one, and every pair in a slot is compatible.
+Unlike a group, a slot needn't be maximal. No slot is empty, each lists its positions in ascending
+order, and the slots are in order of their first position. The same arguments always give the same
+timetable.
+
+The `Rules` can be left out, and so can each of their fields. Both limits are inclusive.
+
+| Field | What it asks for |
+|-|-|
+| `rooms` | The most items in one slot. |
+| `seats` | `Seats { weights, limit }` gives a non-negative Int for each item, and the most that one slot may weigh. |
+| `together` | Lists of the positions of items that must share a slot. Lists with an item in common are joined. Each member still takes its own room and its own weight. |
+
+**The floor** is a number of slots that no timetable for your question can go below. It's at least
+what the rooms alone demand, and what the seats do, and it's at least two if any pair clashes. If it
+equals the number of slots, the timetable is as short as can be, and the search stopped there.
+Otherwise there may or may not be a shorter one.
+
+**A call can fail in two ways,** which `catch Problem(why)` and `catch NoTimetable(why)` tell apart.
+Bad input is a `Problem`, even if there's also no timetable. That means bad weights or positions as
+above, a room limit below one, a negative weight limit or a negative effort. `NoTimetable` says
+which items to look at, and names a clash if there is one.
+
+| Case | What it says |
+|-|-|
+| `:clash(a, b)` | These two must share a slot, but clash. |
+| `:too_many(items, rooms)` | This whole joined list needs more rooms than there are. |
+| `:too_heavy(items, limit)` | This whole joined list, or single item, weighs more than a slot may. |
+
+### Effort
+
+Finding the fewest slots can take exponential time, so pass `effort: :up_to(units)` or
+`effort: :unlimited`. A unit is about one comparison of an item with a slot, so **100 million take
+about a second,** give or take a factor of two, on any size of graph. More effort never gives more
+slots. These figures are for a college of 300 courses with no limits, in tests/college.tests.
+
+| Effort | Time | Slots | Floor |
+|-|-:|-:|-:|
+| `:up_to(0)` | under 1 ms | 27 | 6 |
+| `:up_to(1_000_000)` | 7 ms | 23 | 9 |
+| Left out, which is 50 million | 0.4 s | 21 | 10 |
+| `:up_to(1_000_000_000)` | 7 s | 21 | 11 |
+
+The first timetable and floor take no effort. Their time grows as n², to at most about 2 s for
+20,000 items. Effort then goes half to moving items about to empty a slot, and half to an exhaustive
+search that either meets the floor or raises it.
+
+With `:unlimited` you get the fewest slots possible, but **you may wait for ever in practice.** If
+half the pairs clash at random, 60 items take around a second, and a few more take many times that.
+A large question only ends soon if its floor is easy to meet, as the college's is with six rooms.
+
+Making a timetable copies the graph's rows. The exhaustive search also keeps a draft for each choice
+that it may come back to, so at worst its memory grows as n². It took 60 MB for 5,000 items.
 
 ## Time and memory
 
@@ -67,8 +130,8 @@ These times are for random graphs, on one core.
 
 ## What's proved
 
-The claims are in cliques.stet, graph.stet and proved.stet, and their terms are in definitions.stet
-and heaviest.stet. These hold for every graph and query.
+The claims are in cliques.stet, graph.stet and proved.stet, and their terms are in definitions.stet,
+heaviest.stet and timetable_terms.stet. These hold for every graph and query.
 
 - In each listed group, every pair is compatible and no other item could join. The group has all the
   required members, is within the size bounds, and is in ascending order.
@@ -80,8 +143,20 @@ and heaviest.stet. These hold for every graph and query.
   the `Problem` names something that's really wrong.
 - A search uses no clock, random numbers or other port, so its results depend only on its arguments.
 - The heaviest search puts the heaviest items first.
-- `Graph.of`, `groups`, `next` and `heaviest_group` always end and never panic, unless your own test
-  does otherwise or memory runs out.
+- `Graph.of`, `groups`, `next`, `heaviest_group` and `timetable` always end and never panic, unless
+  your own test does otherwise or memory runs out.
+
+These hold for every timetable, whatever the rules and the effort.
+
+- Every item is in exactly one slot, with nothing that it clashes with, and with everything that it
+  must share with. No slot breaks a limit or is empty, and the slots are in the order given above.
+- No timetable has fewer slots than the floor. The floor is at least what the rooms demand and what
+  the seats do, and at least two if any pair clashes.
+- With no limit on effort, the floor equals the number of slots, so no timetable is shorter.
+- You're told that there's no timetable only if there's none. The reason is true, names a whole
+  joined list if it names a limit, and names a clash if there is one.
+- You get a `Problem` exactly when the input is bad, and it names something that's really wrong.
+- The call uses no clock, random numbers or other port, so its answer depends only on its arguments.
 
 "Compatible" there means what the graph says, and the graph is tied to your test by these.
 
@@ -93,13 +168,14 @@ and heaviest.stet. These hold for every graph and query.
 
 - **Your own test.** A claim can't count a closure's calls, so those two count the calls of a
   one-line helper that calls your test. For a test that looks up pairs of Ints in any table, it's
-  also proved that the test is called exactly as often as that helper, and that the graph matches the
-  items themselves. For other tests those two things are only tested. `Graph.of` is generic, and is
-  proved here for Ints and the demo's courses.
+  also proved that the test is called exactly as often as that helper, and that the graph matches
+  the items themselves. For other tests those two things are only tested. `Graph.of` is generic, and
+  is proved here for Ints and the demo's courses.
 - **A program with `must not panic` or `must terminate` is rejected** if it got this package from
-  `stet add` and runs a search. Twelve guards and four loops are only safe because of the package's
-  claims, and Stet doesn't use an added package's claims for those two lines. The guards are still
-  checked at run time, and `stet add` mentions two of them and the loops. There are two ways through.
+  `stet add` and runs a search or makes a timetable. Some guards and loops are only safe because of
+  the package's claims, and Stet doesn't use an added package's claims for those two lines. The
+  guards are still checked at run time, and `stet add` mentions a few of them and the loops. There
+  are two ways through.
   - Write `claim never panics` and `claim terminates` on your function that calls the package, and
     `must only panic explicitly` for your own code. Begin a `for` over a search with
     `decreases _rest.work_left()`. test/added.sh has an example.
@@ -107,6 +183,8 @@ and heaviest.stet. These hold for every graph and query.
     claims Stet does use. test/vendored.sh shows how.
 - **`count()`** is std's, and isn't proved free of panics, since it would overflow at 2^63 groups.
 - **Time.** A search is proved to end, but nothing is proved about how long it takes.
+- **Sorting.** The proofs assume that std's `sort_by` only asks for the keys of the list's own
+  items.
 - **Bit sets.** The proofs assume the claims of Stet's `bitset`, which say nothing about counts. So
   it's proved that no item that could join has a higher count of compatible candidates than the
   pivot, and only tested that the count is right and that the search branches on that pivot.
@@ -119,8 +197,12 @@ and heaviest.stet. These hold for every graph and query.
   groups to visit.
 - The memory figures under "Time and memory", for groups of up to 500 items.
 - That a copy of a search carries on by itself.
-- The wording of each `Problem`, and which of several faults it names.
+- The wording of each `Problem` and `NoTimetable`, and which of several faults a `Problem` names.
+- That more effort never gives more slots. It's proved that no step of the search adds a slot, and
+  only tested that more effort takes the same steps first.
+- How few slots a limited effort finds, and that the search stops at the floor.
 
-The tests also compare the results with checking every subset, for all graphs of up to five items and
-random ones of up to ten. test/large.stet runs graphs of up to 20,000 items. The times were measured by
-hand, and nothing checks them.
+The tests also compare the results with checking every subset, for all graphs of up to five items
+and random ones of up to ten. They compare timetables with trying every split, for up to nine items.
+test/large.stet runs graphs of up to 20,000 items, and checks that 300 items get a timetable within
+10 s. The other times, and a timetable's memory, were measured by hand, and nothing checks them.
