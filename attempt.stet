@@ -159,7 +159,6 @@ fn add_branches(
     }
   } by {
     next_step_is_open(puzzle, draft.value, block, timetable)
-    prove has_branch(untried, draft, block, draft.value.slot_for(puzzle.blocks[block], timetable))
   }
 
   spec depth = draft.value.waiting_count(puzzle)

@@ -89,7 +89,6 @@ pub proof fn slot_mates_admit(graph: Graph, rules: Rules, a: Bundle, b: Bundle, 
   claim a.admits(b, rules)
 
   part_fits(graph, rules, slot, a.members + b.members)
-  prove every item in b.members { can_join(graph, a.members, item) }
 }
 
 // `after` is what `add` makes of the two.
@@ -101,8 +100,4 @@ pub proof fn adding_keeps_rules(graph: Graph, rules: Rules, a: Bundle, b: Bundle
   }
 
   claim after.is_valid(graph, rules)
-
-  prove every item in b.members { can_join(graph, a.members, item) }
-  prove is_clique(graph, after.members)
-  prove keeps_together(rules.together, after.members)
 }

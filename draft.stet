@@ -58,7 +58,6 @@ pub fn Draft.first_fit(puzzle: Puzzle, order: [Size]) -> Draft {
 
   var draft = Draft.new(puzzle)
   for done, block in order {
-    invariant draft.is_valid(puzzle)
     invariant every at, other in order { draft.waiting.has(other) == (at >= done) }
 
     fitting = draft.slots.find_where(slot => slot.admits(puzzle.blocks[block], puzzle.rules))
@@ -100,8 +99,6 @@ pub fn Draft.place(edit self, puzzle: Puzzle, block: Size, slot: Size) {
     }
   } by {
     block_has_home(puzzle, timetable, block)
-    prove @slots[slot].value.home(timetable) == puzzle.blocks[block].home(timetable)
-    prove @slots[slot].value.is_whole_in(timetable)
   }
 
   if slot == @slots.size {
@@ -115,10 +112,6 @@ pub fn Draft.place(edit self, puzzle: Puzzle, block: Size, slot: Size) {
       puzzle.blocks[block],
       @slots[slot].value,
     )
-  }
-
-  prove every item, other in puzzle.block_of {
-    puzzle.blocks[block].members.has(item) == (other == block)
   }
 
   prove every item, other in puzzle.block_of {
@@ -141,9 +134,7 @@ pub fn Draft.force(edit self, puzzle: Puzzle, newcomer: Size, slot: Size) -> Lis
   @place(puzzle, newcomer, remade)
   var evicted = List<Size>()
   for done, resident in residents {
-    invariant @is_valid(puzzle) and @slots.size == remade + 1
     invariant every at in done..residents.size { @waiting.has(residents[at]) }
-    invariant every block in evicted { block < puzzle.blocks.size }
 
     if @can_place(puzzle, resident, remade) {
       @place(puzzle, resident, remade)
@@ -203,10 +194,6 @@ pub fn Draft.sorted_slots(self, puzzle: ProofOnly<Puzzle>) -> List<List<Int>> {
 
   var sorted = List<List<Int>>()
   for done, slot in @slots {
-    invariant sorted.size == done and every members in sorted {
-      members.size > 0 and is_ascending(members) and is_slot(puzzle.graph, puzzle.rules, members)
-    }
-
     invariant every item in 0..puzzle.graph.item_count() {
       sorted.count(members => members.has(item))
         == @slots[..done].count(bundle => bundle.members.has(item))
@@ -235,10 +222,7 @@ pub proof fn next_step_is_open(puzzle: Puzzle, draft: Draft, block: Size, timeta
 
   block_has_home(puzzle, timetable, block)
   if slot < draft.slots.size {
-    prove every item in bundle.members { not draft.slots[slot].members.has(item) } by {
-      prove puzzle.block_of[item] == block
-      count_range(draft.slots, other => other.members.has(item))
-    }
+    prove every item in bundle.members { not draft.slots[slot].members.has(item) }
 
     slot_mates_admit(
       puzzle.graph,

@@ -24,12 +24,7 @@ fn by_rooms(puzzle: Puzzle) -> Int {
   claim every slots: List<List<Int>> {
     if is_timetable(puzzle.graph, puzzle.rules, slots) { result <= slots.size }
   } by {
-    prove every slot in slots { slot.sum(_ => 1) == slot.size } by {
-      sum_bounds(slot, _ => 1, 1, 1)
-    }
-
     shared_out(puzzle.graph, puzzle.rules, slots, _ => 1, puzzle.rules.rooms)
-    sum_bounds(range_list(0, puzzle.graph.item_count()), _ => 1, 1, 1)
   }
 
   puzzle.graph.item_count().ceil_div(puzzle.rules.rooms)
@@ -54,8 +49,6 @@ fn by_seats(puzzle: Puzzle) -> Int {
   limit = puzzle.rules.max_weight()
   var total: i128 = 0
   for item in 0..puzzle.graph.item_count() {
-    invariant total == slot_weight(puzzle.rules, range_list(0, item)) and 0 <= total <= item * limit
-
     proof part_fits(puzzle.graph, puzzle.rules, puzzle.blocks[puzzle.block_of[item]].members, [
       item,
     ])
@@ -73,8 +66,6 @@ fn by_heavy_items(puzzle: Puzzle) -> Int {
   seats = puzzle.rules.seats else return 0
   var floor = 0
   for threshold in Set.of(seats.weights) {
-    invariant is_floor(puzzle.graph, puzzle.rules, floor)
-
     if not (0 < threshold <= seats.limit) { continue }
     heavy = seats.weights.count(weight => weight >= threshold)
     needed = heavy.ceil_div(seats.limit / threshold)
@@ -98,7 +89,6 @@ fn by_rivals(puzzle: Puzzle, order: [Size]) -> Int {
   var chosen = List<Size>()
   for done, block in order {
     invariant every other in chosen { order[..done].has(other) }
-    invariant are_rivals(puzzle, chosen)
 
     if not chosen.any(other => puzzle.blocks[block].admits(puzzle.blocks[other], puzzle.rules)) {
       chosen.push(block)
@@ -150,9 +140,6 @@ fn has_clash(puzzle: Puzzle) -> Bool {
   var earlier = BitSet.new()
   for item in 0..puzzle.graph.item_count() {
     invariant every other: Int { earlier.has(other) == (0 <= other < item) }
-    invariant every b in 0..item {
-      every a in 0..b { puzzle.graph.links(a, b) }
-    }
 
     if not puzzle.graph.neighbors(item).has_all(earlier) {
       prove every other in 0..item {

@@ -28,10 +28,6 @@ pub fn Joining.of(item_count: Size, together: [List<Int>]) -> Joining {
     }
   }
 
-  prove every list in together {
-    every item in list { list_of[item] == list_of[list[0]] }
-  }
-
   Joining { lists, list_of }
 }
 
@@ -51,15 +47,10 @@ fn leaders(item_count: Size, together: [List<Int>]) -> List<Size> {
 
   var leaders = List.filled_by(item_count, item => Size(item))
   for done, list in together {
-    invariant leaders.size == item_count and are_leaders(together, leaders)
-    invariant are_joined(together[..done], leaders)
-
     for at, item in list {
-      invariant leaders.size == item_count and are_leaders(together, leaders)
       invariant are_joined(together[..done], leaders)
       invariant every earlier in 0..at { leaders[list[earlier]] == leaders[list[0]] }
 
-      prove must_share(together, list[0], item)
       join(edit leaders, list[0], item)
     }
   }

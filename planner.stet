@@ -45,6 +45,9 @@ pub fn plan(puzzle: Puzzle, effort: Effort) -> Timetable {
       planner.attempt.work_left(puzzle),
       max(planner.repair_credit, 0),
     )
+
+    // The best is always a timetable and the floor is always true, so it's safe to stop at any
+    // step.
     invariant planner.is_valid(puzzle) and is_high_enough(puzzle.graph, puzzle.rules, planner.floor)
 
     if effort is :up_to(units) {

@@ -203,8 +203,7 @@ pub fn timetable_beside_mine(
   claim succeeds and result.floor <= mine.size
   claim if succeeds and effort is :unlimited { result.slots.size <= mine.size }
 
-  prove every slot in mine { is_slot(graph, rules, slot) } by { same_check(graph, rules, slot) }
-  prove is_timetable(graph, rules, mine)
+  prove every slot in mine { is_slot(graph, rules, slot) }
   cliques.timetable(graph, rules, effort)
 }
 

@@ -41,12 +41,6 @@ pub fn Puzzle.new(graph: Graph, rules: Rules) -> Puzzle fails NoTimetable {
     check_compatible(graph, list)
   }
 
-  prove every b in 0..graph.item_count() {
-    every a in 0..b { not is_forced_clash(graph, rules, a, b) }
-  } by {
-    prove is_clique(graph, joining.lists[joining.list_of[b]])
-  }
-
   var blocks = List<Bundle>()
   for done, list in joining.lists {
     invariant blocks.size == done and every at, block in blocks {
@@ -90,6 +84,7 @@ pub proof fn block_is_whole(puzzle: Puzzle, slot: [Int], a: Int, b: Int) {
   require 0 <= a < puzzle.block_of.size, 0 <= b < puzzle.block_of.size
   claim if puzzle.block_of[a] == puzzle.block_of[b] { slot.has(a) == slot.has(b) }
 
+  // Both must share a slot with the block's first member.
   if puzzle.block_of[a] == puzzle.block_of[b] {
     spec block = puzzle.blocks[puzzle.block_of[a]]
     prove block.members.has(a) and block.members.has(b)
@@ -106,9 +101,6 @@ pub proof fn block_has_home(puzzle: Puzzle, slots: [List<Int>], block: Int) {
   has_home(puzzle.graph, puzzle.rules, slots, members[0])
   spec slot = slots[home(slots, members[0])]
   pigeonhole_in_range(slot, item => item, 0, puzzle.graph.item_count())
-  prove every item in members { slot.has(item) } by {
-    block_is_whole(puzzle, slot, members[0], item)
-  }
 }
 
 // The blocks, starting with those that go with the fewest items, and of those the heaviest.

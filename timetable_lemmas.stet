@@ -9,7 +9,7 @@ import ./timetable_terms {
   makes_sense, must_share, slot_weight, weight_limit,
 }
 
-pub proof fn only_one<T: Exact>(items: [T], test: fn(T) -> Bool, a: Int, b: Int) {
+proof fn only_one<T: Exact>(items: [T], test: fn(T) -> Bool, a: Int, b: Int) {
   require 0 <= a < items.size, 0 <= b < items.size, test(items[a]), test(items[b])
   claim a == b or items.count(test) >= 2
 }
@@ -20,16 +20,14 @@ pub proof fn has_home(graph: Graph, rules: Rules, slots: [List<Int>], item: Int)
     and is_slot(graph, rules, slots[home(slots, item)])
     and every at, slot in slots { slot.has(item) == (at == home(slots, item)) }
 
-  prove slots.count(slot => slot.has(item)) == 1
-
-  count_range(slots, slot => slot.has(item))
-  spec found = home(slots, item)
-  prove 0 <= found < slots.size and slots[found].has(item)
+  // A second slot with the item would make the count two. Without this, the proof is very slow.
   prove every at, slot in slots {
-    if slot.has(item) { at == found }
+    if slot.has(item) { at == home(slots, item) }
   } by {
-    only_one(slots, other => other.has(item), at, found)
+    only_one(slots, other => other.has(item), at, home(slots, item))
   }
+
+  prove slots.count(slot => slot.has(item)) == 1
 }
 
 pub proof fn shares_slot(together: [List<Int>], a: Int, b: Int, slot: [Int]) {
@@ -46,11 +44,6 @@ pub proof fn part_fits(graph: Graph, rules: Rules, slot: [Int], part: [Int]) {
 
   pigeonhole(part, item => item, slot)
   sum_of_part(slot, part, item => item_weight(rules, item))
-  sum_le(
-    slot,
-    item => if part.has(item) { item_weight(rules, item) } else { 0 },
-    item => item_weight(rules, item),
-  )
 }
 
 pub proof fn reason_rules_out(graph: Graph, rules: Rules, reason: NoTimetable) {
@@ -58,12 +51,8 @@ pub proof fn reason_rules_out(graph: Graph, rules: Rules, reason: NoTimetable) {
   claim every slots: List<List<Int>> { not is_timetable(graph, rules, slots) } by {
     if is_timetable(graph, rules, slots) {
       match reason {
-        :clash(a, b) => {
-          has_home(graph, rules, slots, a)
-          prove slots[home(slots, a)].has(b)
-        }
+        :clash(a, b) => { has_home(graph, rules, slots, a) }
         :too_many(items, _) | :too_heavy(items, _) => {
-          has_home(graph, rules, slots, items[0])
           part_fits(graph, rules, slots[home(slots, items[0])], items)
         }
       }
@@ -77,8 +66,6 @@ pub proof fn sorting_keeps_slot(graph: Graph, rules: Rules, sorted: [Int], slot:
   claim every item: Int { sorted.has(item) == slot.has(item) }
 
   permutation_has_same_items(sorted, slot)
-  permutation_distinct(sorted, slot, item => item)
-  permutation_sum(sorted, slot, item => item_weight(rules, item))
 }
 
 // If no slot has more than `limit` of something, all the items have at most that for each slot.
@@ -114,7 +101,6 @@ pub proof fn shared_out(
     amount,
   )
   sum_le(slots, slot => slot.sum(amount), _ => limit)
-  sum_bounds(slots, _ => limit, limit, limit)
 }
 
 proof fn sum_where<T: Exact>(items: [T], test: fn(T) -> Bool, amount: Int) {
@@ -147,12 +133,6 @@ pub proof fn few_heavy_items_fit(
   prove every slot in slots {
     slot.sum(item => Int(item_weight(rules, item) >= threshold)) <= seats.limit / threshold
   } by {
-    sum_scaled(
-      slot,
-      threshold,
-      item => Int(item_weight(rules, item) >= threshold),
-      item => threshold * Int(item_weight(rules, item) >= threshold),
-    )
     sum_le(
       slot,
       item => threshold * Int(item_weight(rules, item) >= threshold),
@@ -167,6 +147,4 @@ pub proof fn few_heavy_items_fit(
     item => Int(item_weight(rules, item) >= threshold),
     seats.limit / threshold,
   )
-  prove seats.weights.count(weight => weight >= threshold)
-    == range_list(0, graph.item_count()).sum(item => Int(item_weight(rules, item) >= threshold))
 }
