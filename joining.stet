@@ -47,7 +47,13 @@ fn leaders(item_count: Size, together: [List<Int>]) -> List<Size> {
 
   var leaders = List.filled_by(item_count, item => Size(item))
   for done, list in together {
+    // A program that adds the package needs both loops' invariants to show that `join` can't panic.
+    invariant leaders.size == item_count and are_leaders(together, leaders)
+    invariant are_joined(together[..done], leaders)
+
     for at, item in list {
+      // As above.
+      invariant leaders.size == item_count and are_leaders(together, leaders)
       invariant are_joined(together[..done], leaders)
       invariant every earlier in 0..at { leaders[list[earlier]] == leaders[list[0]] }
 

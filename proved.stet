@@ -5,7 +5,7 @@ import ./cliques { Effort, Graph, Query, Rules, Timetable, WeightedGroup }
 import ./definitions { group_weight, is_maximal, qualifies, same_members }
 import ./graph as graph_module
 import ./lemmas { same_when_ascending }
-import ./timetable_terms { is_slot, is_timetable, makes_sense }
+import ./timetable_terms { is_slot, makes_sense }
 
 pub data NoAnswerFor { a: Int, b: Int }
 
