@@ -1,9 +1,12 @@
 # Notes
 
 ## Open questions
-- **May `Problem` gain cases?** The ticket has a timetable's bad limits and effort refused as bad
-  weights are, so they're three new cases of `Problem`. The other calls never give them, but a caller
-  that matches on every case needs three more arms, or an `else`.
+- **Should I get a group that only a ruled-out item could join?** As built, no: the ticket doesn't
+  name rule 1, so it stands, and ruling out only filters. With course 0 of the demo ruled out, I get
+  [1, 3] and [2, 4], but not [1, 2], which 0 could join. So ruling out an item that goes with every
+  other, as a contaminant might, leaves no groups. "Leave it out of one question" could instead mean
+  answering as if the item weren't there. The ticket's cases and must-holds fit both readings, but
+  that one needs rule 1 to say "no other item could join, unless I ruled it out".
 
 ## Rules that must always hold
 1. In every group that I'm given, each pair goes together, and no other item could join.
@@ -21,12 +24,16 @@
 11. I'm told that there's no timetable only if there really is none.
 12. The same question always gets the same timetable, and more effort never gives more slots.
 13. With no limit on effort, I get the fewest slots possible, and the floor equals their number.
+14. No group that I'm given, listed or heaviest, has an item that I ruled out.
+15. Ruling items out never loses me a group that has none of them.
 
 ## Other rules
-- A required position that has no item is refused even if other required members clash, and so are
-  bad weights.
+- A required or ruled-out position that has no item is refused even if there would be no groups, and
+  so are bad weights.
 - Of several faults, the `Problem` names a wrong count of weights, or else the first negative weight,
-  or else the first required position that has no item.
+  or else the first required position that has no item, or else the first such ruled-out one.
+- Ruling items out can change the order of the groups that are left, and which wins a tie for the
+  heaviest. The order of the ruled-out positions, and repeats among them, change neither.
 - Bounds that no size can meet, such as a minimum above the maximum or a negative maximum, yield
   nothing, and aren't refused.
 - Items that are equal are still separate items.
