@@ -28,7 +28,7 @@ internal fn check_weights(weights: [Int], item_count: Size) fails Problem {
 }
 
 pub type Problem =
-  | no_such_item(Int)             // The required position.
+  | no_such_item(Int)             // The position that was given.
   | negative_weight(Int)          // The position of the first such weight.
   | wrong_weight_count(Int, Int)  // How many weights there are, and how many items.
   | too_few_rooms(Int)            // A timetable's room limit, which is below one.
@@ -38,7 +38,7 @@ pub type Problem =
 Problem is Shown {
   fn text(self) -> Text {
     match self {
-      :no_such_item(position) => "position {position} is required, but has no item"
+      :no_such_item(position) => "position {position} has no item"
       :negative_weight(position) => "the weight at position {position} is negative"
       :wrong_weight_count(weights, items) =>
         "got {weights.with_noun("weight", "weights")} for {items.with_noun("item", "items")}"

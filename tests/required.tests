@@ -30,7 +30,7 @@ test "of several positions that have no item, the first is named" {
   expect groups_with(kite(), [0, 7, -1, 9]) fails :no_such_item(7)
 }
 
-expect "{Problem.no_such_item(5)}" == "position 5 is required, but has no item"
+expect "{Problem.no_such_item(5)}" == "position 5 has no item"
 
 test "every choice of members among four items agrees with checking every subset" {
   for world in World.all(4) {
