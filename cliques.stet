@@ -33,9 +33,11 @@ pub type WeightedGroup = heaviest.WeightedGroup
 
 // Starts a listing of the maximal groups that qualify. Each comes exactly once, and the order
 // depends only on the arguments. No searching is done until a group is asked for. It fails if a
-// required position has no item.
+// required or ruled-out position has no item.
 pub fn groups(graph: Graph, query: Query = Query {}) -> Search fails Problem uses nothing {
-  claim fails == query.required.any(item => item < 0 or item >= graph.item_count())
+  claim fails
+    == (query.required.any(item => item < 0 or item >= graph.item_count())
+      or query.ruled_out.any(item => item < 0 or item >= graph.item_count()))
   claim if fails problem {
     problem is :no_such_item(position) and is_missing(graph, query, position)
   }
@@ -52,13 +54,14 @@ pub fn groups(graph: Graph, query: Query = Query {}) -> Search fails Problem use
 
 // Returns the heaviest group that `groups` would list, or none if it would list none. Of several
 // that weigh the same, the same arguments always get the same one. It fails unless there's one
-// weight for each item, no weight is negative and each required position has an item.
+// weight for each item, no weight is negative and each position in the query has an item.
 pub fn heaviest_group(graph: Graph, weights: [Int], query: Query = Query {}) -> WeightedGroup?
     fails Problem uses nothing {
   claim fails
     == (weights.size != graph.item_count()
       or weights.any(weight => weight < 0)
-      or query.required.any(item => item < 0 or item >= graph.item_count()))
+      or query.required.any(item => item < 0 or item >= graph.item_count())
+      or query.ruled_out.any(item => item < 0 or item >= graph.item_count()))
   claim if fails problem {
     match problem {
       :no_such_item(position) => is_missing(graph, query, position)

@@ -24,16 +24,22 @@ pub spec fn is_maximal(graph: Graph, group: [Int]) -> Bool {
 pub spec fn qualifies(graph: Graph, query: Query, group: [Int]) -> Bool {
   is_maximal(graph, group)
     and includes(group, query.required)
+    and avoids(group, query.ruled_out)
     and query.min_size <= group.size <= query.max_size
 }
 
-// The query requires this position, and the graph has no item there.
+// The query requires or rules out this position, and the graph has no item there.
 pub spec fn is_missing(graph: Graph, query: Query, position: Int) -> Bool {
-  query.required.has(position) and not (0 <= position < graph.item_count())
+  (query.required.has(position) or query.ruled_out.has(position))
+    and not (0 <= position < graph.item_count())
 }
 
 pub spec fn includes(group: [Int], items: [Int]) -> Bool {
   every item in items { group.has(item) }
+}
+
+pub spec fn avoids(group: [Int], items: [Int]) -> Bool {
+  every item in items { not group.has(item) }
 }
 
 pub spec fn same_members(a: [Int], b: [Int]) -> Bool { includes(a, b) and includes(b, a) }

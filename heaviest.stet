@@ -41,12 +41,18 @@ spec fn is_genuine(graph: Graph, weights: [Int], query: Query, answer: WeightedG
 pub fn find(graph: Graph, weights: [Int], query: Query) -> WeightedGroup? {
   proved require weights.size == graph.item_count()
   proved require every item in query.required { 0 <= item < graph.item_count() }
+  proved require every item in query.ruled_out { 0 <= item < graph.item_count() }
   claim is_heaviest(graph, weights, query, result)
 
   order = Order.heaviest_first(weights)
   ranked_graph = graph.renumbered(order)
   ranked_weights = order.items.map(item => weights[item])
-  ranked_query = Query { ..query, required: query.required.map(item => Int(order.ranks[item])) }
+  ranked_query = Query {
+    ..query,
+    required: query.required.map(item => Int(order.ranks[item])),
+    ruled_out: query.ruled_out.map(item => Int(order.ranks[item])),
+  }
+
   ranked_best = branch_and_bound(ranked_graph, ranked_weights, ranked_query)
   prove every group: List<Int> {
     if qualifies(graph, query, group) {

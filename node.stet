@@ -4,7 +4,7 @@
 import bitset { BitSet }
 import ./coloring
 import ./definitions {
-  can_join, count_in, group_weight, includes, is_clique, is_in, is_maximal, weight_of,
+  avoids, can_join, count_in, group_weight, includes, is_clique, is_in, is_maximal, weight_of,
   weight_within,
 }
 import ./graph { Graph }
@@ -14,8 +14,8 @@ import ./lemmas
 pub type Node {
   pub readonly members: List<Int>,
   pub readonly candidates: BitSet,
-  // The groups that have one of these are another node's job. They're kept because a group that
-  // one of them could join isn't maximal.
+  // The groups that have one of these are ruled out, or are another node's job. They're kept
+  // because a group that one of them could join isn't maximal.
   excluded: BitSet,
 }
 
@@ -30,6 +30,11 @@ pub spec fn Node.is_valid(self, graph: Graph) -> Bool {
 pub spec fn Node.covers(self, group: [Int]) -> Bool {
   includes(group, @members)
     and every item in group { @members.has(item) or is_in(@candidates, item) }
+}
+
+// None of these items is a member, or can become one.
+pub spec fn Node.rules_out(self, items: [Int]) -> Bool {
+  every item in items { not @members.has(item) and not is_in(@candidates, item) }
 }
 
 // The branches are candidates, and each of this node's groups has one of them.
@@ -52,20 +57,30 @@ pub spec fn Node.work(self, graph: Graph) -> Int {
   (2 << count_in(graph, @candidates)) - 1
 }
 
-// The node for the maximal groups that have all these items, or none if two of them clash.
-pub fn Node.requiring(graph: Graph, required: [Int]) -> Node? {
-  claim if result is some(node) { node.is_valid(graph) and includes(node.members, required) }
+// The node for the maximal groups that have all the required items and no ruled-out one. It's none
+// if two required items clash, or one is ruled out.
+pub fn Node.root(graph: Graph, required: [Int], ruled_out: [Int]) -> Node? {
+  claim if result is some(node) {
+    node.is_valid(graph) and includes(node.members, required) and node.rules_out(ruled_out)
+  }
+
   claim every group: List<Int> {
-    if is_clique(graph, group) and includes(group, required) {
+    if is_clique(graph, group) and includes(group, required) and avoids(group, ruled_out) {
       result is some(node) and node.covers(group)
     }
   }
 
   everything = BitSet.new().complement(graph.item_count())
   var node = Node { members: [], candidates: everything, excluded: BitSet.new() }
+  for item in ruled_out {
+    if node.candidates.has(item) { node.exclude(item) }
+  }
+
   for item in required {
     invariant every group: List<Int> {
-      if is_clique(graph, group) and includes(group, required) { node.covers(group) }
+      if is_clique(graph, group) and includes(group, required) and avoids(group, ruled_out) {
+        node.covers(group)
+      }
     }
 
     if node.members.has(item) { continue }

@@ -50,7 +50,9 @@ fn look_up(answers: Map<(Int, Int), Bool>, a: Int, b: Int) -> Bool fails NoAnswe
 // A search that's run to its end lists each qualifying group exactly once, and nothing else.
 pub fn full_listing(graph: Graph, query: Query) -> List<List<Int>> {
   claim terminates
-  claim fails == query.required.any(item => item < 0 or item >= graph.item_count())
+  claim fails
+    == (query.required.any(item => item < 0 or item >= graph.item_count())
+      or query.ruled_out.any(item => item < 0 or item >= graph.item_count()))
   claim if succeeds {
     every listed in result { qualifies(graph, query, listed) and listed.is_sorted() }
   }
@@ -130,6 +132,7 @@ pub fn times_listed(graph: Graph, query: Query, group: [Int]) -> Int {
 
   proved require query.required.all(item => group.has(item)),
     query.min_size <= group.size <= query.max_size
+  proved require query.ruled_out.all(item => 0 <= item < graph.item_count() and not group.has(item))
   claim succeeds and result == 1
 
   listing = full_listing(graph, query)

@@ -4,6 +4,9 @@
 pub data Query {
   // The positions of items that a group must have, in any order. Repeats don't matter.
   required: List<Int> = [],
+  // The same for items that a group mustn't have. This only filters: a maximal group that has one
+  // is skipped, and never trimmed.
+  ruled_out: List<Int> = [],
   // The bounds are inclusive, and count the required members too. They only filter: a maximal group
   // that's too large is skipped, and never trimmed.
   min_size: Int = 0,
@@ -13,6 +16,7 @@ pub data Query {
 // Refuses a query that names an item beyond the first `item_count`.
 internal fn Query.check(self, item_count: Size) fails Problem {
   check_positions(@required, item_count)
+  check_positions(@ruled_out, item_count)
 }
 
 internal fn check_positions(positions: [Int], item_count: Size) fails Problem {

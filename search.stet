@@ -26,6 +26,7 @@ pub type Search {
 spec fn Frame.is_valid(self, graph: Graph, query: Query) -> Bool {
   @node.is_valid(graph)
     and includes(@node.members, query.required)
+    and @node.rules_out(query.ruled_out)
     and if @branches is some(branches) { @node.is_split_by(graph, branches) }
 }
 
@@ -48,7 +49,7 @@ internal fn Search.new(graph: Graph, query: Query) -> Search {
   }
 
   var path = List<Frame>()
-  if Node.requiring(graph, query.required) is some(node) { path.push(Frame { node }) }
+  if Node.root(graph, query.required, query.ruled_out) is some(node) { path.push(Frame { node }) }
   Search { graph, query, unit_weights: List.filled(graph.item_count(), 1), path }
 }
 
@@ -129,6 +130,7 @@ internal fn Search.step(edit self) -> List<Int>? {
 fn Search.descend(edit self, take node: Node, take branches: BitSet) {
   proved require node.is_valid(@graph),
     includes(node.members, @query.required),
+    node.rules_out(@query.ruled_out),
     node.is_split_by(@graph, branches)
   claim identical(@graph, old @graph) and @query == old @query
   claim @work_left() < (old self).work_left() + (old node).work(@graph)

@@ -28,10 +28,12 @@ pub fn World.groups(self, query: Query = Query {}) -> List<List<Int>> {
 }
 
 fn qualifies(group: [Int], query: Query) -> Bool {
-  query.required.all(item => group.has(item)) and query.min_size <= group.size <= query.max_size
+  query.required.all(item => group.has(item))
+    and not query.ruled_out.any(item => group.has(item))
+    and query.min_size <= group.size <= query.max_size
 }
 
-// Up to two required members, and bounds that are each there half the time.
+// Up to two required members, and bounds and ruled-out items that are each there half the time.
 pub fn World.random_query(self, edit rng: random.Rng) -> Query {
   var query = Query {}
   if @size > 0 {
@@ -40,6 +42,10 @@ pub fn World.random_query(self, edit rng: random.Rng) -> Query {
 
   if rng.below(2) == 0 { query.min_size = rng.below(6) }
   if rng.below(2) == 0 { query.max_size = rng.below(7) }
+  if @size > 0 and rng.below(2) == 0 {
+    query.ruled_out = List.filled_by(1 + rng.below(3), _ => Int(rng.below(@size)))
+  }
+
   query
 }
 

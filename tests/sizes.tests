@@ -6,7 +6,7 @@ import ./model { World }
 fn kite_groups(query: Query) -> List<List<Int>> { cliques.groups(kite(), query).list() }
 
 // No graph in the tests is large enough to show a default that cut off only very large groups.
-expect Query {} == Query { required: [], min_size: 0, max_size: Int.max_value() }
+expect Query {} == Query { required: [], ruled_out: [], min_size: 0, max_size: Int.max_value() }
 
 test "both bounds are inclusive" {
   expect kite_groups(Query { min_size: 2 }) == [[0, 1, 2], [2, 3]]
@@ -51,7 +51,8 @@ test "bounds leave the remaining groups in the same order" (seed: u64) {
   var rng = random.new(seed)
   world = World.random(20, rng.below(80), edit rng)
   query = world.random_query(edit rng)
-  unbounded = cliques.groups(graph_of(world), Query { required: query.required })
+  unbounded =
+    cliques.groups(graph_of(world), Query { required: query.required, ruled_out: query.ruled_out })
   expect cliques.groups(graph_of(world), query).list()
     == unbounded.filter(group => query.min_size <= group.size <= query.max_size)
 }

@@ -1,0 +1,128 @@
+import cliques { Graph, Query, WeightedGroup }
+import random
+import ./graphs { all_compatible, courses, graph_of, triples }
+import ./model { World, numbers, subsets, weight_of }
+
+fn course_groups(query: Query) -> List<List<Int>> {
+  cliques.groups(courses(), query).list().sorted()
+}
+
+fn heaviest_courses(query: Query) -> WeightedGroup? {
+  cliques.heaviest_group(courses(), [2, 1, 1, 4, 3], query)
+}
+
+test "the groups that have a ruled-out item are left out" {
+  expect course_groups(Query { ruled_out: [3] }) == [[0, 1, 2], [2, 4]]
+  expect course_groups(Query { ruled_out: [4] }) == [[0, 1, 2], [1, 3]]
+  expect heaviest_courses(Query { ruled_out: [4] }) == WeightedGroup { members: [1, 3], weight: 5 }
+}
+
+test "positions can come in any order, and be repeated" {
+  query = Query { ruled_out: [4, 3, 4] }
+  expect course_groups(query) == [[0, 1, 2]]
+  expect heaviest_courses(query) == WeightedGroup { members: [0, 1, 2], weight: 4 }
+}
+
+test "an item is ruled out of just one question, and no pair is tested again" {
+  var calls = 0
+  graph = Graph.of(numbers(5), (a, b) => {
+    calls += 1
+    courses().are_compatible(a, b)
+  })
+
+  query = Query { ruled_out: [4, 3, 4] }
+  expect cliques.groups(graph, query).list() == [[0, 1, 2]]
+  expect cliques.heaviest_group(graph, [2, 1, 1, 4, 3], query)?.weight == 4
+  expect cliques.groups(graph).list() == [[0, 1, 2], [1, 3], [2, 4]]
+  expect calls == 10
+}
+
+test "ruling out mixes with required members and bounds" {
+  expect course_groups(Query { required: [1], ruled_out: [3] }) == [[0, 1, 2]]
+
+  query = Query { ruled_out: [3], max_size: 2 }
+  expect course_groups(query) == [[2, 4]]
+  expect heaviest_courses(query) == WeightedGroup { members: [2, 4], weight: 4 }
+}
+
+test "an item that's both required and ruled out yields nothing, and isn't refused" {
+  query = Query { required: [3], ruled_out: [3] }
+  expect course_groups(query) == []
+  expect heaviest_courses(query) is none
+}
+
+// The ticket's cases don't settle this. See the open question in NOTES.md.
+test "a group that has a ruled-out item is skipped, and never trimmed" {
+  expect course_groups(Query { ruled_out: [0] }) == [[1, 3], [2, 4]]
+  expect course_groups(Query { ruled_out: numbers(5) }) == []
+  expect cliques.heaviest_group(all_compatible(3), [1; 3], Query { ruled_out: [0] }) is none
+}
+
+test "a position that has no item is refused, even if there would be no groups" {
+  position = each(-1, 5, Int.min_value(), Int.max_value())
+  rest = each(Query {}, Query { required: [0, 3] }, Query { required: [3] }, Query { max_size: -1 })
+  query = Query { ..rest, ruled_out: [3, position] }
+  expect course_groups(query) fails :no_such_item(position)
+  expect heaviest_courses(query) fails :no_such_item(position)
+}
+
+test "the first position that has no item is named, and a required one before that" {
+  query = Query { ruled_out: [3, 5, -1] }
+  expect course_groups(query) fails :no_such_item(5)
+  expect heaviest_courses(query) fails :no_such_item(5)
+  expect course_groups(Query { ..query, required: [0, 3] }) fails :no_such_item(5)
+  expect course_groups(Query { ..query, required: [0, 3, 7] }) fails :no_such_item(7)
+  expect heaviest_courses(Query { ..query, required: [0, 3, 7] }) fails :no_such_item(7)
+}
+
+test "a ruled-out item still needs a good weight, and bad weights are named first" {
+  query = each(Query { ruled_out: [3] }, Query { ruled_out: [3, 5] })
+  expect cliques.heaviest_group(courses(), [2, 1, 1, -4, 3], query) fails :negative_weight(3)
+  expect cliques.heaviest_group(courses(), [2, 1, 1, 3], query) fails :wrong_weight_count(4, 5)
+}
+
+test "every choice to require or rule out among four items agrees with checking every subset" {
+  weights = [2, 8, 1, 4]
+  ruled_out = each(subsets(4))
+  for world in World.all(4) {
+    graph = graph_of(world)
+    for required in subsets(4) {
+      query = Query { required, ruled_out }
+      expected = world.groups(query)
+      expect cliques.groups(graph, query).list().sorted() == expected
+      expect cliques.heaviest_group(graph, weights, query)?.members
+        == expected.max_by(group => weight_of(group, weights))
+    }
+  }
+}
+
+test "just the groups that have a ruled-out item go, however the positions are given" (seed: u64) {
+  var rng = random.new(seed)
+  (size, percent) = each((14, 70), (70, 15))
+  graph = graph_of(World.random(size, percent, edit rng))
+  ruled_out = List.filled_by(rng.below(size), _ => Int(rng.below(size)))
+  query = Query { ruled_out }
+
+  listing = cliques.groups(graph, query).list()
+  expect listing.sorted()
+    == cliques.groups(graph).filter(group => not group.any(item => ruled_out.has(item))).sorted()
+
+  reworded = Query { ruled_out: ruled_out.reversed() + ruled_out }
+  ties = List.filled(size, 1)
+  expect cliques.groups(graph, reworded).list() == listing
+  expect cliques.heaviest_group(graph, ties, reworded) == cliques.heaviest_group(graph, ties, query)
+}
+
+test "ruling out narrows a search of 3^30 groups, and doesn't just filter its results" {
+  query = Query { ruled_out: numbers(90).filter(item => item % 3 < 2) }
+  members = numbers(30).map(triple => 3 * triple + 2)
+  expect cliques.groups(triples(30), query).list() == [members]
+  expect cliques.heaviest_group(triples(30), numbers(90).map(item => 90 - item), query)
+    == WeightedGroup { members, weight: 1335 }
+}
+
+test "ruling out a whole triple ends a search of 3^30 groups at once" {
+  query = Query { ruled_out: [87, 88, 89] }
+  expect cliques.groups(triples(30), query).list() == []
+  expect cliques.heaviest_group(triples(30), [1; 90], query) is none
+}
