@@ -173,6 +173,52 @@ pub fn heaviest_and_listing(
   (best, listing)
 }
 
+// I'm never given an item that I ruled out, in a listed group or in the heaviest.
+pub fn ruled_out_stays_out(
+  graph: Graph,
+  weights: [Int],
+  query: Query,
+) -> (WeightedGroup?, List<List<Int>>) {
+  claim if succeeds and result is (_, listing) {
+    every listed in listing { not query.ruled_out.any(item => listed.has(item)) }
+  }
+
+  claim if succeeds and result is (some(best), _) {
+    not query.ruled_out.any(item => best.members.has(item))
+  }
+
+  (cliques.heaviest_group(graph, weights, query), full_listing(graph, query))
+}
+
+// Ruling items out never loses me a group that has none of them, and never makes up a new one.
+pub fn before_and_after_ruling_out(
+  graph: Graph,
+  query: Query,
+) -> (List<List<Int>>, List<List<Int>>) {
+  proved require query.required.all(item => 0 <= item < graph.item_count()),
+    query.ruled_out.all(item => 0 <= item < graph.item_count())
+  claim succeeds
+  claim if succeeds and result is (earlier, later) {
+    every group in earlier {
+      later.has(group) or query.ruled_out.any(item => group.has(item))
+    }
+  }
+
+  claim if succeeds and result is (earlier, later) {
+    every group in later { earlier.has(group) }
+  }
+
+  earlier = full_listing(graph, Query { ..query, ruled_out: [] })
+  later = full_listing(graph, query)
+  prove every a in earlier {
+    every b in later { same_members(a, b) == (a == b) }
+  } by {
+    same_when_ascending(a, b)
+  }
+
+  (earlier, later)
+}
+
 // A timetable never loses or repeats an item, puts two that clash in one slot, splits a list that
 // must share, or overfills a slot.
 pub fn timetable_is_safe(graph: Graph, rules: Rules, effort: Effort) -> List<List<Int>> {
