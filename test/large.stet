@@ -67,6 +67,25 @@ fn check_timetables() {
   })
 }
 
+fn check_ruling_out() {
+  check("all but one of 3^30 groups ruled out", () => {
+    graph = Graph.of(numbers(90), (a, b) => a / 3 != b / 3)
+    query = Query { ruled_out: numbers(90).filter(item => item % 3 < 2) }
+    weights = numbers(90).map(item => 90 - item)
+    start = Clock.monotonic()
+    cliques.groups(graph, query).list() == [numbers(30).map(triple => 3 * triple + 2)]
+      and cliques.heaviest_group(graph, weights, query)?.weight == 1335
+      and Clock.monotonic() - start < 1s
+  })
+
+  check("a ring of 20,000, with its second half ruled out 100 times over", () => {
+    graph = Graph.of(numbers(20_000), (a, b) => b - a is 1 | 19_999)
+    query = Query { ruled_out: List.filled_by(1_000_000, at => 19_999 - at % 10_000) }
+    cliques.groups(graph, query).count() == 9999
+      and cliques.heaviest_group(graph, numbers(20_000), query)?.members == [9998, 9999]
+  })
+}
+
 fn main() {
   check("3^13 groups of 39 items", () => {
     cliques.groups(Graph.of(numbers(39), (a, b) => a / 3 != b / 3)).count() == 3.pow(13)
@@ -84,5 +103,6 @@ fn main() {
 
   check("300 items, half the pairs", () => heaviest_agrees_with_listing(random_graph(300, 500)))
   check("20,000 items, 1 pair in 200", () => heaviest_agrees_with_listing(random_graph(20_000, 5)))
+  check_ruling_out()
   check_timetables()
 }
