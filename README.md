@@ -23,6 +23,11 @@ fn main() {
     Console.print("{best.members} weighs {best.weight}")  // [1, 2, 3] weighs 570
   }
 
+  // The same question, for the groups that don't have "yak".
+  if cliques.heaviest_group(graph, [4, 30, 40, 500, 6], Query { ruled_out: [3] }) is some(best) {
+    Console.print("{best.members} weighs {best.weight}")  // [0, 1, 2] weighs 74
+  }
+
   // At most two words in a slot, and "dog" must be with "yak".
   timetable = cliques.timetable(graph, Rules { rooms: 2, together: [[1, 3]] })
   Console.print("{timetable.slots}")  // [[0, 4], [1, 3], [2]]
@@ -47,18 +52,36 @@ The query can be left out, and so can each of its fields.
 | Field | What it asks for |
 |-|-|
 | `required` | The positions of items that each group must have. If two of them clash, there are no groups. |
+| `ruled_out` | The positions of items that no group may have, in any order. Repeats are harmless. If one is also required, there are no groups. |
 | `min_size`, `max_size` | Inclusive bounds, which only filter. A group that's too large is skipped, and never trimmed. |
 
-A call fails with a `Problem` if a required position has no item, a weight is negative, or there
-isn't one weight for each item. The same arguments always give the same groups in the same order,
-and break a tie for the heaviest in the same way. With no items, the empty group is the only one.
+A call fails with a `Problem` if a required or ruled-out position has no item, a weight is negative,
+or there isn't one weight for each item. Later versions may add kinds of `Problem`. The same
+arguments always give the same groups in the same order, and break a tie for the heaviest in the
+same way. With no items, the empty group is the only one.
+
+### Ruling items out
+
+A ruled-out item keeps its position and still needs a weight. No pair is tested again, and the
+search doesn't visit the groups that have it.
+
+Like a size bound, **ruling out only filters.** A group that has the item is skipped, and you don't
+get the rest of it instead, since the item could join that. Above, "emu" goes with every other word,
+so it's in every group, and ruling it out leaves none. To ask as if an item had never existed, make
+a smaller graph from the stored answers, which doesn't call your test. Its groups are of positions
+in `kept`.
+
+```stet
+kept = [0, 1, 3, 4]
+without_emu = Graph.of(kept, (a, b) => graph.are_compatible(a, b))
+```
 
 ## Timetables
 
 A timetable is a list of slots. Each item is in exactly one, and every pair in a slot is compatible.
 Unlike a group, a slot needn't be maximal. No slot is empty, each lists its positions in ascending
 order, and the slots are in order of their first position. The same arguments always give the same
-timetable.
+timetable. It takes no query, so no item can be ruled out of it.
 
 The `Rules` can be left out, and so can each of their fields. Both limits are inclusive.
 
@@ -119,6 +142,10 @@ a group of k items holds about kn/2 + 4k² bytes, and doesn't keep the groups th
 A large group is slow even if it's the only one, since a pivot is chosen for each member. If all n
 items go together, the time grows as n³: about 5 s for 10,000 items, and a minute for 20,000.
 
+Ruling items out usually saves time. With half of the 20,000 items below ruled out, the listing takes
+a third as long. But `heaviest_group` prunes by the best group that it has found, so a query that
+leaves few groups or none can make it far slower, up to about as slow as that query's listing.
+
 These times are for random graphs, on one core.
 
 | Items | Compatible pairs | Job | Time |
@@ -134,8 +161,9 @@ The claims are in cliques.stet, graph.stet and proved.stet, and their terms are 
 heaviest.stet and timetable_terms.stet. These hold for every graph and query.
 
 - In each listed group, every pair is compatible and no other item could join. The group has all the
-  required members, is within the size bounds, and is in ascending order.
+  required members and no ruled-out item, is within the size bounds, and is in ascending order.
 - A search that's run to its end lists every such group exactly once.
+- Ruling items out loses no group that has none of them, and adds no group.
 - `heaviest_group` returns one of the listed groups with its true weight, and none of them weighs
   more. It returns none only if the listing is empty.
 - If you leave the query out, every maximal group counts.
@@ -191,10 +219,11 @@ These hold for every timetable, whatever the rules and the effort.
 
 ## What's only tested
 
-- The order of the listing, which is compared with the textbook's recursive search with pivoting.
+- The order of the listing, which is compared with the textbook's recursive search with pivoting,
+  and doesn't depend on the order of the ruled-out positions or on repeats among them.
 - That a search does no work until a group is asked for, and none beyond that group.
-- That required members, size bounds and weights prune the search, on graphs that have far too many
-  groups to visit.
+- That required members, ruled-out items, size bounds and weights prune the search, on graphs that
+  have far too many groups to visit.
 - The memory figures under "Time and memory", for groups of up to 500 items.
 - That a copy of a search carries on by itself.
 - The wording of each `Problem` and `NoTimetable`, and which of several faults a `Problem` names.
@@ -204,5 +233,6 @@ These hold for every timetable, whatever the rules and the effort.
 
 The tests also compare the results with checking every subset, for all graphs of up to five items
 and random ones of up to ten. They compare timetables with trying every split, for up to nine items.
-test/large.stet runs graphs of up to 20,000 items, and checks that 300 items get a timetable within
-10 s. The other times, and a timetable's memory, were measured by hand, and nothing checks them.
+test/large.stet runs graphs of up to 20,000 items. It checks that 300 items get a timetable within
+10 s, and that ruling out all but one of 3^30 groups leaves under a second's work. The other times,
+and a timetable's memory, were measured by hand, and nothing checks them.
