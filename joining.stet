@@ -49,6 +49,8 @@ fn leaders(item_count: Size, together: [List<Int>]) -> List<Size> {
   for done, list in together {
     // A program that adds the package needs both loops' invariants to show that `join` can't panic.
     invariant leaders.size == item_count and are_leaders(together, leaders)
+
+    // The lists that are done have been joined.
     invariant are_joined(together[..done], leaders)
 
     for at, item in list {

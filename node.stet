@@ -77,6 +77,7 @@ pub fn Node.root(graph: Graph, required: [Int], ruled_out: [Int]) -> Node? {
   }
 
   for item in required {
+    // No group that the caller wants has been lost so far.
     invariant every group: List<Int> {
       if is_clique(graph, group) and includes(group, required) and avoids(group, ruled_out) {
         node.covers(group)
