@@ -62,8 +62,8 @@ same way. With no items, the empty group is the only one.
 
 ### Ruling items out
 
-A ruled-out item keeps its position and still needs a weight. No pair is tested again, and the
-search doesn't visit the groups that have it.
+A ruled-out item keeps its position and still needs a weight. No pair is tested again. Ruling out
+usually saves work, but not always: see "Time and memory".
 
 Like a size bound, **ruling out only filters.** A group that has the item is skipped, and you don't
 get the rest of it instead, since the item could join that. Above, "emu" goes with every other word,
@@ -143,8 +143,9 @@ A large group is slow even if it's the only one, since a pivot is chosen for eac
 items go together, the time grows as n³: about 5 s for 10,000 items, and a minute for 20,000.
 
 Ruling items out usually saves time. With half of the 20,000 items below ruled out, the listing takes
-a third as long. But `heaviest_group` prunes by the best group that it has found, so a query that
-leaves few groups or none can make it far slower, up to about as slow as that query's listing.
+a third as long. But `heaviest_group` prunes by the best group that it has found, so ruling out
+can make it far slower, up to about as slow as that query's listing. One ruled-out item can do that,
+even if most groups are left. REVIEWS.md has an example.
 
 These times are for random graphs, on one core.
 
@@ -163,14 +164,14 @@ heaviest.stet and timetable_terms.stet. These hold for every graph and query.
 - In each listed group, every pair is compatible and no other item could join. The group has all the
   required members and no ruled-out item, is within the size bounds, and is in ascending order.
 - A search that's run to its end lists every such group exactly once.
-- Ruling items out loses no group that has none of them, and adds no group.
+- Ruling items out only filters. You get the groups that you'd otherwise get, less those that have a
+  ruled-out item.
 - `heaviest_group` returns one of the listed groups with its true weight, and none of them weighs
   more. It returns none only if the listing is empty.
 - If you leave the query out, every maximal group counts.
 - `groups` and `heaviest_group` fail exactly when their arguments are bad in a way listed above, and
   the `Problem` names something that's really wrong.
 - A search uses no clock, random numbers or other port, so its results depend only on its arguments.
-- The heaviest search puts the heaviest items first.
 - `Graph.of`, `groups`, `next`, `heaviest_group` and `timetable` always end and never panic, unless
   your own test does otherwise or memory runs out.
 
@@ -181,12 +182,13 @@ These hold for every timetable, whatever the rules and the effort.
 - No timetable has fewer slots than the floor. The floor is at least what the rooms demand and what
   the seats do, and at least two if any pair clashes.
 - With no limit on effort, the floor equals the number of slots, so no timetable is shorter.
-- You're told that there's no timetable only if there's none. The reason is true, names a whole
-  joined list if it names a limit, and names a clash if there is one.
+- You're told that there's no timetable only if there's none, and the reason is true. If two items
+  must share a slot but clash, it names such a pair. Otherwise it names a whole joined list, or a
+  single item, that breaks a limit.
 - You get a `Problem` exactly when the input is bad, and it names something that's really wrong.
 - The call uses no clock, random numbers or other port, so its answer depends only on its arguments.
 
-"Compatible" there means what the graph says, and the graph is tied to your test by these.
+In all of those, "compatible" means what the graph says. These two say that it matches your test.
 
 - `Graph.of` asks about each pair exactly once, with the earlier item first, and the graph has the
   answer that was given, both ways round.
@@ -194,11 +196,9 @@ These hold for every timetable, whatever the rules and the effort.
 
 ### Where the proofs stop
 
-- **Your own test.** A claim can't count a closure's calls, so those two count the calls of a
-  one-line helper that calls your test. For a test that looks up pairs of Ints in any table, it's
-  also proved that the test is called exactly as often as that helper, and that the graph matches
-  the items themselves. For other tests those two things are only tested. `Graph.of` is generic, and
-  is proved here for Ints and the demo's courses.
+- **Your own test.** The two rules about `Graph.of` are proved in full only when the items are Ints
+  and the test looks its answers up in a table, which can hold any answers. For other items and
+  tests, the same code runs, but those rules are only tested.
 - **A program with `must not panic` or `must terminate` is rejected** if it got this package from
   `stet add` and runs a search or makes a timetable. Some guards and loops are only safe because of
   the package's claims, and Stet doesn't use an added package's claims for those two lines. The
@@ -210,23 +210,24 @@ These hold for every timetable, whatever the rules and the effort.
   - Or keep both lines, and copy the package's files into a restricted folder of your program, whose
     claims Stet does use. test/vendored.sh shows how.
 - **`count()`** is std's, and isn't proved free of panics, since it would overflow at 2^63 groups.
-- **Time.** A search is proved to end, but nothing is proved about how long it takes.
-- **Sorting.** The proofs assume that std's `sort_by` only asks for the keys of the list's own
-  items.
-- **Bit sets.** The proofs assume the claims of Stet's `bitset`, which say nothing about counts. So
-  it's proved that no item that could join has a higher count of compatible candidates than the
-  pivot, and only tested that the count is right and that the search branches on that pivot.
+- **Time.** Nothing is proved about how long a call takes. One that's proved to end may still take
+  longer than you can wait.
+- **Stet's own libraries.** The proofs assume that std and `bitset` do what they claim, and that
+  std's `sort_by` only asks for the keys of the list's own items.
 
 ## What's only tested
 
 - The order of the listing, which is compared with the textbook's recursive search with pivoting,
   and doesn't depend on the order of the ruled-out positions or on repeats among them.
 - That a search does no work until a group is asked for, and none beyond that group.
-- That required members, ruled-out items, size bounds and weights prune the search, on graphs that
-  have far too many groups to visit.
+- That the search picks the best pivot and follows it. That affects the speed and the order, but not
+  which groups are listed.
+- That required members, ruled-out items, size bounds and weights save work on some graphs that have
+  far too many groups to visit. They don't on every graph.
 - The memory figures under "Time and memory", for groups of up to 500 items.
 - That a copy of a search carries on by itself.
 - The wording of each `Problem` and `NoTimetable`, and which of several faults a `Problem` names.
+- That leaving out the `Rules`, or one of their fields, sets no limit.
 - That more effort never gives more slots. It's proved that no step of the search adds a slot, and
   only tested that more effort takes the same steps first.
 - How few slots a limited effort finds, and that the search stops at the floor.
