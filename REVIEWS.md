@@ -1,5 +1,72 @@
 # Reviews
 
+## 2027-01-07, at e8c0b11
+
+I found no wrong answer and no panic, and one more bug of speed. The code hasn't changed since the
+review below, so its bug is still open.
+
+### What I tried
+
+I looked where that review didn't, through programs that got the package from `stet add`.
+
+- 7,500 queries on 255 to 4,161 items, each listed and weighed, against a separate model. The graphs
+  had hubs, and planted groups on both sides of the bit sets' word boundaries.
+- 900 timetables of 100 to 20,000 items, mixing rooms, seats and joined lists of up to 100, at three
+  efforts each. All kept the rules, more effort never gave more slots, and 100 million units added
+  at most 1 s. Also ones with a known answer, such as overlapping meetings.
+- Many small questions of one large graph, and many stored searches.
+- Paging through a stored search, tasks that share a graph, and stopping a search by a CPU limit.
+  Items that are unique values, bytes, borrowed text, floats with a NaN, or graphs.
+- The package inside another package, a release of its importer, and JavaScript and WebAssembly
+  builds, which gave the same answers as the native one, ties included.
+
+### Bugs
+
+**1. Finding each protein's heaviest group takes 25 minutes, where listing and weighing all of its
+groups takes 6 s.** This is README.md's own graph of 20,000 items, with one member required.
+
+```stet
+var rng = random.new(1)
+items = List.filled_by(20_000, i => i)
+graph = Graph.of(items, (_, _) => rng.below(1000) < 5)
+weights = items.map(_ => Int(rng.below(1000)))
+for i in items {
+  query = Query { required: [i] }
+  best = cliques.heaviest_group(graph, weights, query)  // 25 minutes in all
+  by_hand = cliques.groups(graph, query).map(group => group.sum(at => weights[at])).max()  // 6 s
+}
+```
+
+All 20,000 weights agree. They should come in seconds, since the required protein has only about a
+hundred partners, and the caller's own loop, which prunes nothing, shows how little work there is.
+
+| Items | Compatible pairs | One `heaviest_group` | The same by `groups` |
+|-:|-:|-:|-:|
+| 5,000 | 0.4% | 4.6 ms | 0.014 ms |
+| 20,000 | 0.5% | 75 ms | 0.3 ms |
+| 100,000 | 0.02% | 1.1 s | 0.5 ms |
+
+This isn't the exponential time that SPEC.md allows. README.md says that `heaviest_group` makes a
+second graph, but only as a cost in memory, and warns of nothing slower than the query's listing.
+
+### For the owner to decide
+
+- **The heaviest group can stall when clashes stay within small departments.** Take forty threes, in
+  which the middle item clashes with the other two, and nothing else clashes. With equal weights the
+  answer takes 0.3 ms. With 2, 3 and 2 in each three, it's plainly all the outer items, which weigh
+  160, but I stopped it after three minutes. With random clashes within departments of ten, 120
+  courses took 19 s. SPEC.md allows this.
+- **`:unlimited` can stall on joined lists, though nothing clashes.** Twenty pairs that must each
+  share a slot, with five rooms, get their ten slots at once with no effort, and a floor of 8. With
+  no limit, the same ten slots take 153 s.
+- **Adding a package that uses this one looks like a failure.** `stet add` of a six-line package that
+  calls `groups` exits with 3 and "NOT READY", after ten errors that say this package's author must
+  fix it. Neither that package nor the program had a `must` line, so README.md's warning doesn't
+  cover it. The program still releases and runs. This may be the toolchain's to mend.
+- **A search for small groups holds several times README.md's figure.** On the graph above, with
+  groups of at most four, that's 40 KB, but each took 160 KB, so keeping one for each protein took
+  3.2 GB. tests/memory.tests allows for this on purpose, but README.md only says "about".
+
 ## 2027-01-06, at 5be1956
 
 I found no wrong answer and no panic, and one bug of speed.
