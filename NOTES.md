@@ -1,19 +1,15 @@
 # Notes
 
 ## Open questions
-- **Should I get a group that only a ruled-out item could join?** As built, no: the ticket doesn't
-  name rule 1, so it stands, and ruling out only filters. With course 0 of the demo ruled out, I get
-  [1, 3] and [2, 4], but not [1, 2], which 0 could join. So ruling out an item that goes with every
-  other, as a contaminant might, leaves no groups. "Leave it out of one question" could instead mean
-  answering as if the item weren't there. The ticket's cases and must-holds fit both readings, but
-  that one needs rule 1 to say "no other item could join, unless I ruled it out".
+None.
 
 ## Rules that must always hold
-1. In every group that I'm given, each pair goes together, and no other item could join.
+1. In every group that I'm given, each pair goes together, and no other item could join, even one
+   that I ruled out.
 2. I get every group that qualifies, and none of them twice.
 3. Every group has all the members that I required. If they clash, I get nothing.
 4. Size bounds only filter. A group that's too large is skipped, and never cut down to fit.
-5. No qualifying group weighs more than the one that I'm told is heaviest.
+5. The heaviest group is one that the same query lists, and none of those weighs more.
 6. The same question always gets the same groups in the same order.
 7. My test is called once for each pair, up front, and never again. If it fails, no further pair is
    asked about.

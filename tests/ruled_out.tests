@@ -51,7 +51,6 @@ test "an item that's both required and ruled out yields nothing, and isn't refus
   expect heaviest_courses(query) is none
 }
 
-// The ticket's cases don't settle this. See the open question in NOTES.md.
 test "a group that has a ruled-out item is skipped, and never trimmed" {
   expect course_groups(Query { ruled_out: [0] }) == [[1, 3], [2, 4]]
   expect course_groups(Query { ruled_out: numbers(5) }) == []
