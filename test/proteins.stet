@@ -51,7 +51,59 @@ fn check_each_heaviest(proteins: Proteins) {
   check("they take under 3 s: {time}", time < 3s)
 }
 
+// Each requires a protein, and some also have a partner of it, a ruled-out item or size bounds.
+fn Proteins.drawn_queries(self) -> List<Query> {
+  var x = 1
+  List.filled_by(40, _ => {
+    item = draw(edit x, @graph.item_count())
+    partners = cliques.groups(@graph, Query { required: [item] }).first() else []
+    var query = Query { required: [item] }
+    if draw(edit x, 4) == 0 { query.required.push(partners[0]) }
+    if draw(edit x, 4) == 0 { query.ruled_out.push(partners[partners.size - 1]) }
+    if draw(edit x, 4) == 0 { query.min_size = draw(edit x, 4) }
+    if draw(edit x, 4) == 0 { query.max_size = 2 + draw(edit x, 3) }
+    query
+  })
+}
+
+// The quickest of five runs, since other scripts share the machine.
+fn time_of(job: fn() fails cliques.Problem) -> Duration {
+  var quickest = forever
+  for _ in 0..5 {
+    start = Clock.monotonic()
+    job()
+    quickest = min(quickest, Clock.monotonic() - start)
+  }
+
+  quickest
+}
+
+fn check_against_listing(proteins: Proteins) {
+  queries = proteins.drawn_queries()
+  var asked = List<i128?>(), listed = List<i128?>()
+  asking = time_of(() => {
+    asked = queries.map(query => proteins.heaviest(query)?.weight)
+  })
+
+  listing = time_of(() => {
+    listed = queries.map(query => {
+      groups = cliques.groups(proteins.graph, query)
+      groups.map(group => i128(group.sum(item => proteins.weights[item]))).max()
+    })
+  })
+
+  check(
+    "among {proteins.graph.item_count()}, asking ({asking}) keeps up with listing ({listing})",
+    asked == listed and asking < listing * 5,
+  )
+}
+
 fn main() {
+  for (count, partners) in [(2000, 20), (2000, 200), (10_000, 30)] {
+    check_against_listing(Proteins.drawn(count, count * partners / 2))
+  }
+
   proteins = Proteins.drawn(20_000, 1_000_000)
+  check_against_listing(proteins)
   check_each_heaviest(proteins)
 }
