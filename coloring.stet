@@ -1,7 +1,7 @@
 // Bounds what a group can gain from a set of candidates, without searching them.
 
 import bitset { BitSet }
-import ./definitions { count_in, is_clique, is_in, weight_of, weight_within }
+import ./definitions { are_items, count_in, is_clique, is_in, weight_of, weight_within }
 import ./graph { Graph }
 import ./lemmas
 
@@ -81,12 +81,6 @@ fn remove_color(graph: Graph, edit uncolored: BitSet, first: Size, weights: [Int
   }
 
   heaviest
-}
-
-spec fn are_items(graph: Graph, set: BitSet) -> Bool {
-  every item: Int {
-    if set.has(item) { 0 <= item < graph.item_count() }
-  }
 }
 
 spec fn was_removed(item: Int, before: BitSet, after: BitSet) -> Bool {

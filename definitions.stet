@@ -28,6 +28,16 @@ pub spec fn qualifies(graph: Graph, query: Query, group: [Int]) -> Bool {
     and query.min_size <= group.size <= query.max_size
 }
 
+// The choice is a maximal group of the graph that has just the part's items, and all of its members
+// are allowed.
+pub spec fn is_choice(graph: Graph, part: BitSet, allowed: BitSet, choice: [Int]) -> Bool {
+  is_clique(graph, choice)
+    and (every item in choice { is_in(part, item) and is_in(allowed, item) })
+    and every item in 0..graph.item_count() {
+      if part.has(item) { not can_join(graph, choice, item) }
+    }
+}
+
 // The query requires or rules out this position, and the graph has no item there.
 pub spec fn is_missing(graph: Graph, query: Query, position: Int) -> Bool {
   (query.required.has(position) or query.ruled_out.has(position))
@@ -54,6 +64,12 @@ pub spec fn group_weight(group: [Int], weights: [Int]) -> Int {
 
 // `BitSet.has`, for a proof's numbers, which have no limit.
 pub spec fn is_in(set: BitSet, item: Int) -> Bool { 0 <= item <= Int.max_value() and set.has(item) }
+
+pub spec fn are_items(graph: Graph, set: BitSet) -> Bool {
+  every item: Int {
+    if set.has(item) { 0 <= item < graph.item_count() }
+  }
+}
 
 // What those of a group's members that are in the set weigh.
 pub spec fn weight_within(group: [Int], set: BitSet, weights: [Int]) -> Int {

@@ -74,15 +74,20 @@ internal fn Graph.neighbors(self, item: Size) -> read BitSet {
   @rows[item]
 }
 
-// The same graph with its items in another order.
+// The graph of just the order's items, which are known by their ranks.
 internal fn Graph.renumbered(self, order: Order) -> Graph {
-  proved require order.items.size == @item_count()
-  claim result.item_count() == @item_count()
-  claim every a in 0..@item_count() {
-    every b in 0..@item_count() { result.links(a, b) == @links(order.items[a], order.items[b]) }
+  proved require every item in order.items { item < @item_count() }
+  claim result.item_count() == order.items.size
+  claim every a in 0..order.items.size {
+    every b in 0..order.items.size { result.links(a, b) == @links(order.items[a], order.items[b]) }
   }
 
-  rows = order.items.map(item => BitSet.of(@rows[item].list().map(other => order.ranks[other])))
+  rows = order.items.map(item => {
+    var partners = copy order.chosen
+    partners.retain_all(@rows[item])
+    BitSet.of(partners.list().map(other => order.ranks[other]))
+  })
+
   Graph { rows: Frozen.of(rows) }
 }
 

@@ -1,8 +1,11 @@
 // Finds the heaviest group by branch and bound. It makes the listing's own walk, but skips each
 // node that can't beat the best group so far.
 
+import bitset { BitSet }
 import ./coloring
-import ./definitions { group_weight, is_clique, qualifies, same_members, weight_of }
+import ./definitions {
+  are_items, group_weight, is_choice, is_clique, qualifies, same_members, weight_of,
+}
 import ./graph { Graph }
 import ./lemmas
 import ./node { Node, weight_of_covered }
@@ -36,50 +39,51 @@ spec fn is_genuine(graph: Graph, weights: [Int], query: Query, answer: WeightedG
   }
 }
 
-// The search runs on a copy of the graph that has the heaviest items first. It then meets a heavy
-// group early, and each color gathers items of similar weight, which makes the bounds much tighter.
+// Only the items that go with all the required ones are searched, however many others there are.
 pub fn find(graph: Graph, weights: [Int], query: Query) -> WeightedGroup? {
   proved require weights.size == graph.item_count()
-  proved require every item in query.required { 0 <= item < graph.item_count() }
-  proved require every item in query.ruled_out { 0 <= item < graph.item_count() }
   claim is_heaviest(graph, weights, query, result)
 
-  order = Order.heaviest_first(weights)
+  root = try Node.root(graph, query.required, query.ruled_out)
+  if query.max_size < root.members.size { return none }
+  fewest = max(query.min_size, root.members.size) - root.members.size
+  most = query.max_size - root.members.size
+  choice = try heaviest_choice(graph, weights, root.joinable(), root.candidates, fewest, most)
+
+  members = (root.members + choice).sorted()
+  WeightedGroup { members, weight: total_weight(members, weights) }
+}
+
+// The search runs on a copy of the part that has the heaviest items first. It then meets a heavy
+// group early, and each color gathers items of similar weight, which makes the bounds much tighter.
+fn heaviest_choice(
+  graph: Graph,
+  weights: [Int],
+  part: BitSet,
+  allowed: BitSet,
+  min_size: Int,
+  max_size: Int,
+) -> List<Int>? {
+  proved require weights.size == graph.item_count(), are_items(graph, part)
+  claim if result is some(best) {
+    is_choice(graph, part, allowed, best) and min_size <= best.size <= max_size
+  }
+
+  claim every choice: List<Int> {
+    if is_choice(graph, part, allowed, choice) and min_size <= choice.size <= max_size {
+      result is some(best) and group_weight(choice, weights) <= group_weight(best, weights)
+    }
+  }
+
+  order = Order.heaviest_first(part, weights)
   ranked_graph = graph.renumbered(order)
   ranked_weights = order.items.map(item => weights[item])
-  ranked_query = Query {
-    ..query,
-    required: query.required.map(item => Int(order.ranks[item])),
-    ruled_out: query.ruled_out.map(item => Int(order.ranks[item])),
-  }
+  ranks = List.filled_by(order.items.size, rank => rank)
+  ruled_out = ranks.filter(rank => not allowed.has(order.items[rank]))
+  ranked_query = Query { ruled_out, min_size, max_size }
 
-  ranked_best = branch_and_bound(ranked_graph, ranked_weights, ranked_query)
-  prove every group: List<Int> {
-    if qualifies(graph, query, group) {
-      ranked_best is some(best) and group_weight(group, weights) <= best.weight
-    }
-  } by {
-    spec ranked = group.map(item => Int(order.ranks[item]))
-    lemmas.renumbering_keeps_groups(graph, ranked_graph, order.ranks, order.items, group, ranked)
-    lemmas.same_weights(group, weights, ranked, ranked_weights)
-    prove qualifies(ranked_graph, ranked_query, ranked)
-  }
-
-  best = try ranked_best
-  var members = best.members.map(rank => Int(order.items[rank]))
-  spec unsorted = members
-  proof lemmas.renumbering_keeps_groups(
-    ranked_graph, graph, order.items, order.ranks, best.members, members,
-  )
-  proof lemmas.same_weights(best.members, ranked_weights, members, weights)
-  prove every at, item in query.required {
-    best.members.has(ranked_query.required[at]) and members.has(item)
-  }
-
-  members.sort()
-  proof lemmas.order_is_irrelevant(graph, members, unsorted)
-  proof permutation_sum(members, unsorted, item => weight_of(weights, item))
-  WeightedGroup { members, weight: best.weight }
+  best = try branch_and_bound(ranked_graph, ranked_weights, ranked_query)
+  best.members.map(rank => Int(order.items[rank]))
 }
 
 fn branch_and_bound(graph: Graph, weights: [Int], query: Query) -> WeightedGroup? {

@@ -116,6 +116,13 @@ pub fn Node.exclude(edit self, candidate: Size) {
   @excluded.add(candidate)
 }
 
+// The items that go with all the members.
+pub fn Node.joinable(self) -> BitSet {
+  var joinable = copy @candidates
+  joinable.add_all(@excluded)
+  joinable
+}
+
 // False only if none of this node's groups is within the bounds. It's exact if there are no
 // candidates.
 pub fn Node.may_fit(self, graph: Graph, unit_weights: [Int], min_size: Int, max_size: Int) -> Bool {
@@ -164,9 +171,7 @@ pub fn Node.pivot(self, graph: Graph) -> Size? {
     }
   }
 
-  var joinable = copy @candidates
-  joinable.add_all(@excluded)
-  joinable.list().max_by(item => @candidates.count_shared(graph.neighbors(item)))
+  @joinable().list().max_by(item => @candidates.count_shared(graph.neighbors(item)))
 }
 
 // The candidates that have to be tried. A group that had none of them would be made of the pivot's

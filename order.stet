@@ -1,21 +1,34 @@
-// A renumbering of the items, which can be read in both directions.
+// A renumbering of some of the items, which can be read in both directions.
 
-// `items` has the position of the item at each rank, and `ranks` has the rank of each item.
-pub type Order { pub readonly items: List<Size>, pub readonly ranks: List<Size> }
-  claim @items.size == @ranks.size
-  claim every rank, item in @items { item < @ranks.size and @ranks[item] == rank }
-  claim every item, rank in @ranks { rank < @items.size and @items[rank] == item }
+import bitset { BitSet }
+
+// `items` has the position of the chosen item at each rank, and `ranks` has the rank of each.
+pub type Order {
+  pub readonly chosen: BitSet,
+  pub readonly items: List<Size>,
+  pub readonly ranks: Map<Int, Size>,
+}
+  claim every rank, item in @items { @chosen.has(item) and @ranks.get(item) == rank }
+  claim every item: Int {
+    if @chosen.has(item) {
+      @ranks.get(item) is some(rank) and rank < @items.size and @items[rank] == item
+    }
+  }
 
 // Items that weigh the same stay in their order.
-pub fn Order.heaviest_first(weights: [Int]) -> Order {
-  claim result.items.size == weights.size
-  claim every rank in 1..weights.size {
+pub fn Order.heaviest_first(chosen: BitSet, weights: [Int]) -> Order {
+  proved require every item: Int {
+    if chosen.has(item) { 0 <= item < weights.size }
+  }
+
+  claim identical(result.chosen, chosen)
+  claim every rank in 1..result.items.size {
     weights[result.items[rank - 1]] >= weights[result.items[rank]]
   }
 
-  keyed = List.filled_by(weights.size, item => (-i128(weights[item]), Size(item)))
+  keyed = chosen.list().map(item => (-i128(weights[item]), item))
   items = keyed.sorted().map(((_, item)) => item)
-  var ranks = List<Size>.filled(items.size, 0)
+  var ranks = Map<Int, Size>()
   for rank, item in items { ranks[item] = rank }
-  Order { items, ranks }
+  Order { chosen, items, ranks }
 }
