@@ -125,3 +125,15 @@ test "ruling out a whole triple ends a search of 3^30 groups at once" {
   expect cliques.groups(triples(30), query).list() == []
   expect cliques.heaviest_group(triples(30), [1; 90], query) is none
 }
+
+// Items 90 to 95 go with all of thirty triples, but among themselves only 90 and 91 go together.
+test "ruling out one of a heavy pair is as easy as ruling out both" {
+  graph = Graph.of(numbers(96), (a, b) => if a >= 90 { b == 91 } else { a / 3 != b / 3 })
+  weights = numbers(90).map(item => 90 - item) + [100, 100, 1, 1, 1, 1]
+  expect cliques.heaviest_group(graph, weights)?.weight == 1595
+
+  query = each(Query { ruled_out: [90] }, Query { ruled_out: [91] }, Query { ruled_out: [90, 91] })
+  best = cliques.heaviest_group(graph, weights, query) else panic("there are groups left")
+  expect best.weight == 1396 and best.members.size == 31
+  expect best.members[..30] == numbers(30).map(triple => 3 * triple) and best.members[30] >= 92
+}
