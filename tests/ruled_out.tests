@@ -137,3 +137,28 @@ test "ruling out one of a heavy pair is as easy as ruling out both" {
   expect best.weight == 1396 and best.members.size == 31
   expect best.members[..30] == numbers(30).map(triple => 3 * triple) and best.members[30] >= 92
 }
+
+// Each of the 3^20 choices from the triples goes with any one club, whose members go together but
+// clash with other clubs. The lightest club has one member, and each other club has one ruled out.
+// The rest of those are in no group, whatever else they clash with.
+test "the items that are lost with a ruled-out one don't hold up the heaviest group" (seed: u64) {
+  var rng = random.new(seed), clubs: List<Int> = [0], ruled_out = List<Int>()
+  for club in 1..=1 + rng.below(3) {
+    size = 2 + rng.below(3)
+    ruled_out.push(60 + clubs.size + rng.below(size))
+    clubs.grow_by(size, club)
+  }
+
+  items = numbers(60 + clubs.size)
+  lost = items.filter(item => item > 60 and not ruled_out.has(item))
+  percent = each(0, 20)
+  graph = Graph.of(items, (a, b) => {
+    if a >= 60 { return clubs[a - 60] == clubs[b - 60] }
+    if lost.has(b) { rng.below(100) >= percent } else { a / 3 != b / 3 }
+  })
+
+  weights = items.map(item => Int(rng.below(100)) + if item > 60 { 10_000 } else { 0 })
+  query = each(Query { ruled_out }, Query { ruled_out, min_size: 2, max_size: 30 })
+  expect cliques.heaviest_group(graph, weights, query)?.weight
+    == weights[..61].chunks(3).map(triple => triple.max() else 0).sum()
+}
