@@ -4,7 +4,8 @@
 import bitset { BitSet }
 import ./coloring
 import ./definitions {
-  are_items, group_weight, is_choice, is_clique, qualifies, same_members, weight_of,
+  are_items, avoids, group_weight, is_choice, is_clique, is_maximal, qualifies, same_members,
+  weight_of,
 }
 import ./graph { Graph }
 import ./lemmas
@@ -78,12 +79,43 @@ fn heaviest_choice(
   order = Order.heaviest_first(part, weights)
   ranked_graph = graph.renumbered(order)
   ranked_weights = order.items.map(item => weights[item])
-  ranks = List.filled_by(order.items.size, rank => rank)
-  ruled_out = ranks.filter(rank => not allowed.has(order.items[rank]))
-  ranked_query = Query { ruled_out, min_size, max_size }
+  ranks = List.filled_by(order.items.size, rank => Size(rank))
+  ruled_out = BitSet.of(ranks.filter(rank => not allowed.has(order.items[rank])))
+  ranked_query = Query { ruled_out: lost_items(ranked_graph, ruled_out), min_size, max_size }
 
   best = try branch_and_bound(ranked_graph, ranked_weights, ranked_query)
   best.members.map(rank => Int(order.items[rank]))
+}
+
+// The ruled-out items, and others that they leave in no group. As candidates, those would keep the
+// ceilings above the weight of any group, so that nothing was skipped.
+fn lost_items(graph: Graph, ruled_out: BitSet) -> List<Int> {
+  proved require are_items(graph, ruled_out)
+  claim every group: List<Int> {
+    if is_maximal(graph, group) {
+      avoids(group, result) == every item in group { not ruled_out.has(item) }
+    }
+  }
+
+  List
+    .filled_by(graph.item_count(), item => item)
+    .filter(item => ruled_out.has(item) or is_shadowed(graph, ruled_out, item))
+}
+
+// Whether one ruled-out item goes with this one and all of its remaining partners, and so could
+// join any group of those.
+fn is_shadowed(graph: Graph, ruled_out: BitSet, item: Size) -> Bool {
+  proved require item < graph.item_count()
+  claim every group: List<Int> {
+    if result and is_maximal(graph, group) and group.has(item) {
+      any member in group { ruled_out.has(member) }
+    }
+  }
+
+  var shadows = copy ruled_out, remaining = copy graph.neighbors(item)
+  shadows.retain_all(remaining)
+  remaining.remove_all(ruled_out)
+  shadows.list().any(shadow => graph.neighbors(shadow).has_all(remaining))
 }
 
 fn branch_and_bound(graph: Graph, weights: [Int], query: Query) -> WeightedGroup? {
