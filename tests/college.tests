@@ -2,15 +2,10 @@
 
 import cliques { Rules, Seats, Timetable }
 import ./graphs { graph_of }
-import ./model { World, numbers }
+import ./model { World, draw, numbers }
 import ./timetable_model { Question }
 
 data College { world: World, class_sizes: List<Int> }
-
-fn draw(edit x: Int, below: Int) -> Int {
-  x = 48_271 * x % 2_147_483_647
-  x % below
-}
 
 // Each of 3,600 students takes up to four of a department's ten courses, and one of all 300.
 fn college() -> College {

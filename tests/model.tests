@@ -82,6 +82,12 @@ fn World.partners(self, item: Int, others: [Int]) -> List<Int> {
 
 pub fn numbers(count: Int) -> List<Int> { List.filled_by(count, i => i) }
 
+// The owner's own way to draw numbers, from an x that starts at 1.
+pub fn draw(edit x: Int, below: Int) -> Int {
+  x = 48_271 * x % 2_147_483_647
+  x % below
+}
+
 pub fn subsets(size: Int) -> List<List<Int>> {
   List.filled_by(1 << size, bits => numbers(size).filter(item => (bits >> item) & 1 == 1))
 }
