@@ -86,6 +86,21 @@ fn check_ruling_out() {
   })
 }
 
+fn check_departments() {
+  for size in [1, 3, 10] {
+    // Neighbors in a department clash, so its best is all the even items or all the odd ones.
+    items = numbers(18_000)
+    graph = Graph.of(items, (a, b) => a / size != b / size or b - a > 1)
+    weights = items.map(item => 2 + item % size % 2)
+    each_best = max(2 * size.ceil_div(2), 3 * (size / 2))
+    check("18,000 in departments of {size}", () => {
+      start = Clock.monotonic()
+      cliques.heaviest_group(graph, weights)?.weight == each_best * (18_000 / size)
+        and Clock.monotonic() - start < 1s
+    })
+  }
+}
+
 fn main() {
   check("3^13 groups of 39 items", () => {
     cliques.groups(Graph.of(numbers(39), (a, b) => a / 3 != b / 3)).count() == 3.pow(13)
@@ -104,5 +119,6 @@ fn main() {
   check("300 items, half the pairs", () => heaviest_agrees_with_listing(random_graph(300, 500)))
   check("20,000 items, 1 pair in 200", () => heaviest_agrees_with_listing(random_graph(20_000, 5)))
   check_ruling_out()
+  check_departments()
   check_timetables()
 }

@@ -1,7 +1,8 @@
 // The heaviest group, when the items fall into sets with no clash between one set and another.
 
 import cliques { Graph, Query, WeightedGroup }
-import ./model { draw, numbers }
+import random
+import ./model { World, draw, numbers, weight_of }
 
 // The middle item of each three clashes with the other two. It outweighs either, but not both.
 fn heaviest_of_threes(count: Int, query: Query) -> WeightedGroup? {
@@ -42,4 +43,63 @@ test "the heaviest group of thirty departments of ten is found" {
 
   graph = Graph.of(numbers(300), (a, b) => not clashes.has((a, b)))
   expect cliques.heaviest_group(graph, weights)?.weight == 13_949
+}
+
+// A question, and what its answer should weigh.
+data School { graph: Graph, weights: List<Int>, query: Query, best: i128 }
+
+// The departments' items are shuffled together. Each department has a query of its own, which
+// leaves it a group, and is solved alone by checking every subset.
+fn School.random(count: Int, edit rng: random.Rng) -> School {
+  worlds = List.filled_by(count, _ => World.random(1 + rng.below(6), rng.below(101), edit rng))
+  var items = numbers(count).flat_map(at => worlds[at].items().map(item => (at, item)))
+  rng.shuffle(edit items)
+  graph = Graph.of(items, (a, b) => a.0 != b.0 or worlds[a.0].go_together(a.1, b.1))
+  weights = items.map(_ => Int(rng.below(20)))
+
+  var query = Query {}, best: i128 = 0
+  for at, world in worlds {
+    positions = world.items().filter_map(item => items.find((at, item)))
+    own_weights = positions.map(position => weights[position])
+    Query { required, ruled_out, .. } = world.random_query(edit rng)
+    var own = Query { required, ruled_out }
+    if rng.below(2) == 0 or world.groups(own).is_empty() { own = Query {} }
+
+    query.required += own.required.map(item => Int(positions[item]))
+    query.ruled_out += own.ruled_out.map(item => Int(positions[item]))
+    best += world.groups(own).map(group => weight_of(group, own_weights)).max() else 0
+  }
+
+  School { graph, weights, query, best }
+}
+
+test "the heaviest group is the best of each department, however many there are" (seed: u64) {
+  var rng = random.new(seed)
+  School { graph, weights, query, best } = School.random(100 + rng.below(50), edit rng)
+  found = cliques.heaviest_group(graph, weights, query) else panic("each department has a group")
+  expect found.weight == best and weight_of(found.members, weights) == best
+  expect cliques.groups(graph, Query { ..query, required: query.required + found.members }).list()
+    == [found.members]
+}
+
+test "with any size bounds, the heaviest group of departments is the best listed" (seed: u64) {
+  var rng = random.new(seed)
+  School { graph, weights, query, .. } = School.random(4, edit rng)
+  bounds = numbers(graph.item_count() + 2) + [Int.min_value(), Int.max_value()]
+  for size in bounds {
+    for bounded in [Query { ..query, min_size: size }, Query { ..query, max_size: size }] {
+      listing = cliques.groups(graph, bounded).list()
+      found = cliques.heaviest_group(graph, weights, bounded)
+      expect found?.weight == listing.map(group => weight_of(group, weights)).max()
+      if found is some(group) { expect listing.has(group.members) }
+    }
+  }
+}
+
+// One department of 200 would take far too long, and needn't be searched.
+test "a department that has no group left ends the search, wherever it is" {
+  var rng = random.new(1)
+  alone = each(0, 200)
+  graph = Graph.of(numbers(201), (a, b) => a == alone or b == alone or rng.below(100) < 95)
+  expect cliques.heaviest_group(graph, numbers(201), Query { ruled_out: [alone] }) is none
 }
