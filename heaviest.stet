@@ -11,6 +11,7 @@ import ./graph { Graph }
 import ./lemmas
 import ./node { Node, weight_of_covered }
 import ./order { Order }
+import ./parts
 import ./query { Query }
 import ./search { Search }
 
@@ -49,10 +50,35 @@ pub fn find(graph: Graph, weights: [Int], query: Query) -> WeightedGroup? {
   if query.max_size < root.members.size { return none }
   fewest = max(query.min_size, root.members.size) - root.members.size
   most = query.max_size - root.members.size
-  choice = try heaviest_choice(graph, weights, root.joinable(), root.candidates, fewest, most)
+  choice = try if fewest == 0 and query.max_size >= graph.item_count() {
+    heaviest_by_parts(graph, weights, root.joinable(), root.candidates)
+  } else {
+    // What one part gives decides how many the others may, so they're searched together.
+    heaviest_choice(graph, weights, root.joinable(), root.candidates, fewest, most)
+  }
 
   members = (root.members + choice).sorted()
   WeightedGroup { members, weight: total_weight(members, weights) }
+}
+
+// A ceiling may be a little loose for each part. In one search that would add up, until no node
+// could be skipped.
+fn heaviest_by_parts(graph: Graph, weights: [Int], items: BitSet, allowed: BitSet) -> List<Int>? {
+  proved require weights.size == graph.item_count(), are_items(graph, items)
+  claim if result is some(best) { is_choice(graph, items, allowed, best) }
+  claim every choice: List<Int> {
+    if is_choice(graph, items, allowed, choice) {
+      result is some(best) and group_weight(choice, weights) <= group_weight(best, weights)
+    }
+  }
+
+  // The easiest come first, since one that has no choice settles the answer.
+  var best = List<Int>()
+  for part in parts.split(graph, items).sorted_by(part => part.count_shared(allowed)) {
+    best += try heaviest_choice(graph, weights, part, allowed, 0, Int.max_value())
+  }
+
+  best
 }
 
 // The search runs on a copy of the part that has the heaviest items first. It then meets a heavy
