@@ -34,3 +34,22 @@ test "the floor counts items so heavy that a slot takes only a few" {
   weights = numbers(41).map(item => 34 + item % 5) + [0, 1]
   expect floor_of(all_compatible(43), Rules { seats: Seats { weights, limit: 100 } }) == 21
 }
+
+// Items 0 to `size - 1` must share a slot, as must the next `size`, and so on.
+fn lists_of(size: Int, count: Int) -> List<List<Int>> {
+  numbers(count).map(list => numbers(size).map(at => list * size + at))
+}
+
+test "the floor counts joined lists so large that a slot takes only a few" {
+  pairs = lists_of(2, 20)
+  (item_count, rules, slot_count) = each(
+    (40, Rules { rooms: 5, together: pairs }, 10),
+    (40, Rules { seats: Seats { weights: [20; 40], limit: 100 }, together: pairs }, 10),
+    (300, Rules { rooms: 8, together: lists_of(3, 100) }, 50),
+  )
+
+  graph = all_compatible(item_count)
+  for timetable in [cliques.timetable(graph, rules), cliques.timetable(graph, rules, :unlimited)] {
+    expect timetable.floor == slot_count and timetable.slots.size == slot_count
+  }
+}
