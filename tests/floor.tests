@@ -1,6 +1,7 @@
 // The floor that a timetable has before any search.
 
 import cliques { Graph, Rules, Seats }
+import random
 import ./graphs { all_compatible, triples }
 import ./model { numbers }
 
@@ -52,4 +53,37 @@ test "the floor counts joined lists so large that a slot takes only a few" {
   for timetable in [cliques.timetable(graph, rules), cliques.timetable(graph, rules, :unlimited)] {
     expect timetable.floor == slot_count and timetable.slots.size == slot_count
   }
+}
+
+// The lists weigh the same, but their members needn't.
+test "if nothing clashes and the joined lists are alike, the floor equals the slots" (seed: u64) {
+  var rng = random.new(seed), weights = List<Int>()
+  (size, count, weight) = (1 + rng.below(5), 1 + rng.below(30), Int(rng.below(50)))
+  for _ in 0..count {
+    others = List.filled_by(size - 1, _ => Int(rng.below(weight / size + 1)))
+    weights += others + [weight - others.sum()]
+  }
+
+  rules = Rules {
+    rooms: each(Int.max_value(), size + rng.below(20)),
+    seats: Seats { weights, limit: each(Int.max_value(), weight + rng.below(200)) },
+    together: lists_of(size, count),
+  }
+
+  timetable = cliques.timetable(all_compatible(size * count), rules, :up_to(0))
+  expect timetable.floor == timetable.slots.size
+}
+
+test "it still does with other items to fill the gaps, if all items weigh the same" (seed: u64) {
+  var rng = random.new(seed)
+  (size, count) = (2 + rng.below(4), 1 + rng.below(30))
+  item_count = size * count + rng.below(30)
+  rules = Rules {
+    rooms: size + rng.below(20),
+    seats: Seats { weights: List.filled(item_count, 7), limit: 7 * size + rng.below(140) },
+    together: lists_of(size, count),
+  }
+
+  timetable = cliques.timetable(all_compatible(item_count), rules, :up_to(0))
+  expect timetable.floor == timetable.slots.size
 }
