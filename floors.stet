@@ -3,7 +3,7 @@
 import bitset { BitSet }
 import ./bundle { slot_mates_admit }
 import ./puzzle { Puzzle, block_has_home }
-import ./timetable_lemmas { clash_needs_two, few_heavy_items_fit, part_fits, shared_out }
+import ./timetable_lemmas { clash_needs_two, part_fits, shared_out }
 import ./timetable_terms {
   any_pair_clashes, is_floor, is_high_enough, is_timetable, item_weight, slot_weight, weight_limit,
 }
@@ -14,7 +14,8 @@ pub fn quick_floor(puzzle: Puzzle, order: [Size]) -> Int {
   claim result >= 0 and is_floor(puzzle.graph, puzzle.rules, result)
   claim is_high_enough(puzzle.graph, puzzle.rules, result)
 
-  by_limits = max(by_rooms(puzzle), max(by_seats(puzzle), by_heavy_items(puzzle)))
+  by_totals = max(by_rooms(puzzle), by_seats(puzzle))
+  by_limits = max(by_totals, max(by_heavy_items(puzzle), by_large_blocks(puzzle)))
   by_clashes = max(by_rivals(puzzle, order), if has_clash(puzzle) { 2 } else { 0 })
   max(by_limits, by_clashes)
 }
@@ -64,18 +65,28 @@ fn by_heavy_items(puzzle: Puzzle) -> Int {
   claim is_floor(puzzle.graph, puzzle.rules, result)
 
   seats = puzzle.rules.seats else return 0
-  var floor = 0
-  for threshold in Set.of(seats.weights) {
-    if not (0 < threshold <= seats.limit) { continue }
-    heavy = seats.weights.count(weight => weight >= threshold)
-    needed = heavy.ceil_div(seats.limit / threshold)
-    prove every slots: List<List<Int>> {
-      if is_timetable(puzzle.graph, puzzle.rules, slots) { needed <= slots.size }
-    } by {
-      few_heavy_items_fit(puzzle.graph, puzzle.rules, seats, slots, threshold)
-    }
+  slots_for_largest(seats.weights, seats.limit)
+}
 
-    floor = max(floor, needed)
+// The same goes for joined lists, by either limit. A slot of five rooms takes only two pairs.
+fn by_large_blocks(puzzle: Puzzle) -> Int {
+  claim is_floor(puzzle.graph, puzzle.rules, result)
+
+  sizes = puzzle.blocks.map(block => Int(block.members.size))
+  weights = puzzle.blocks.map(block => block.weight)
+  max(
+    slots_for_largest(sizes, puzzle.rules.rooms),
+    slots_for_largest(weights, puzzle.rules.max_weight()),
+  )
+}
+
+// The most slots that the largest few amounts would need, even if each were the least of those.
+fn slots_for_largest(amounts: [Int], limit: Int) -> Int {
+  var floor = 0
+  for smaller, threshold in amounts.sorted() {
+    if 0 < threshold <= limit {
+      floor = max(floor, (amounts.size - smaller).ceil_div(limit / threshold))
+    }
   }
 
   floor
