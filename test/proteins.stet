@@ -2,6 +2,7 @@
 
 import bitset { BitSet }
 import cliques { Graph, Query, WeightedGroup }
+import tasks { Limits }
 
 data Broken { promise: Text }
 
@@ -98,6 +99,20 @@ fn check_against_listing(proteins: Proteins) {
   )
 }
 
+fn check_stored_searches(graph: Graph) {
+  kept = tasks.isolated(Limits { memory: 100_000_000 }, f: () => {
+    var searches = List<cliques.Search>()
+    for item in 0..2000 {
+      var search = cliques.groups(graph, Query { required: [item] })
+      if search.next() is not none { searches.push(search) }
+    }
+
+    searches.size
+  })
+
+  check("2,000 stored searches fit in 100 MB", kept == 2000)
+}
+
 fn main() {
   for (count, partners) in [(2000, 20), (2000, 200), (10_000, 30)] {
     check_against_listing(Proteins.drawn(count, count * partners / 2))
@@ -106,4 +121,5 @@ fn main() {
   proteins = Proteins.drawn(20_000, 1_000_000)
   check_against_listing(proteins)
   check_each_heaviest(proteins)
+  check_stored_searches(proteins.graph)
 }
