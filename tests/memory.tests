@@ -7,8 +7,8 @@ import tasks { Limits }
 import ./graphs { triples }
 import ./model { numbers }
 
-// README.md's figures say "about", since they leave out what only grows in step with the items,
-// and the 4 KB that even a graph of one item takes.
+// While a call runs, it may also use working space that grows in step with the items, and the 4 KB
+// that even a graph of one item takes.
 fn about(bytes: Int, item_count: Int) -> Limits {
   Limits { memory: bytes + 200 * item_count + 4096 }
 }
@@ -53,6 +53,31 @@ test "either search keeps to its memory, whatever the size of its groups" (seed:
     f: () => cliques.heaviest_group(graph, weights, query),
   )
   expect heaviest?.members.size == group_size
+}
+
+// Each search has a kilobyte for its own fields, and they share one allowance of working space.
+test "a stored search holds no more than promised, however small its groups" (seed: u64) {
+  var rng = random.new(seed)
+  (item_count, group_size) = (500 + rng.below(500), 1 + rng.below(6))
+  graph = random_parts(item_count, group_size, edit rng)
+  query = Query {
+    required: List.filled_by(rng.below(2), _ => Int(rng.below(item_count))),
+    min_size: rng.below(group_size + 1),
+  }
+
+  taken = rng.below(3)
+  limits = about(100 * (search_bytes(item_count, group_size) + 1000), item_count)
+  kept = tasks.isolated(limits, f: () => {
+    searches = List.filled_by(100, _ => {
+      var search = cliques.groups(graph, query)
+      for _ in 0..taken { _ = search.next() }
+      search
+    })
+
+    searches.size
+  })
+
+  expect kept == 100
 }
 
 test "a search doesn't keep the groups that it has returned" {
