@@ -6,8 +6,11 @@ import ./graph { Graph }
 import ./lemmas
 
 // No compatible choice among these items weighs more than the result. They're greedily sorted into
-// colors, within which every pair clashes, so a group has at most the heaviest of each color.
-pub fn weight_bound(graph: Graph, items: BitSet, weights: [Int]) -> i128 {
+// colors, within which every pair clashes, so a group has at most the heaviest of each color. With
+// no weights given, each item counts as one, which bounds the size.
+pub fn weight_bound(graph: Graph, items: BitSet, given: [Int]?) -> i128 {
+  spec weights = or_ones(graph, given)
+
   proved require are_items(graph, items), weights.size == graph.item_count()
   claim every group: List<Int> {
     if is_clique(graph, group) { weight_within(group, items, weights) <= result }
@@ -31,7 +34,7 @@ pub fn weight_bound(graph: Graph, items: BitSet, weights: [Int]) -> i128 {
     }
 
     spec before = uncolored
-    bound += remove_color(graph, edit uncolored, first, weights)
+    bound += remove_color(graph, edit uncolored, first, given)
     proof lemmas.count_falls(graph, before, uncolored, first)
   }
 
@@ -40,7 +43,9 @@ pub fn weight_bound(graph: Graph, items: BitSet, weights: [Int]) -> i128 {
 
 // Removes `first` and some later items that all clash with each other, and returns the greatest of
 // their weights.
-fn remove_color(graph: Graph, edit uncolored: BitSet, first: Size, weights: [Int]) -> Int {
+fn remove_color(graph: Graph, edit uncolored: BitSet, first: Size, given: [Int]?) -> Int {
+  spec weights = or_ones(graph, given)
+
   proved require are_items(graph, uncolored),
     uncolored.has(first),
     weights.size == graph.item_count()
@@ -76,11 +81,16 @@ fn remove_color(graph: Graph, edit uncolored: BitSet, first: Size, weights: [Int
 
     uncolored.remove(item)
     clashing.remove_all(graph.neighbors(item))
-    heaviest = max(heaviest, weights[item])
+    heaviest = max(heaviest, if given is some(each) { each[item] } else { 1 })
     from = item + 1
   }
 
   heaviest
+}
+
+// The weights that are given, or else a 1 for each item.
+pub spec fn or_ones(graph: Graph, given: [Int]?) -> [Int] {
+  if given is some(weights) { weights } else { range_list(0, graph.item_count()).map(_ => 1) }
 }
 
 spec fn was_removed(item: Int, before: BitSet, after: BitSet) -> Bool {

@@ -125,14 +125,12 @@ pub fn Node.joinable(self) -> BitSet {
 
 // False only if none of this node's groups is within the bounds. It's exact if there are no
 // candidates.
-pub fn Node.may_fit(self, graph: Graph, unit_weights: [Int], min_size: Int, max_size: Int) -> Bool {
-  proved require @is_valid(graph),
-    unit_weights.size == graph.item_count(),
-    every weight in unit_weights { weight == 1 }
+pub fn Node.may_fit(self, graph: Graph, min_size: Int, max_size: Int) -> Bool {
+  proved require @is_valid(graph)
   claim every group: List<Int> {
     if is_maximal(graph, group) and @covers(group) and min_size <= group.size <= max_size { result }
   } by {
-    size_of_covered(graph, self, group, unit_weights)
+    size_of_covered(graph, self, group, coloring.or_ones(graph, none))
   }
 
   claim if result and every item: Int { not @candidates.has(item) } {
@@ -149,7 +147,7 @@ pub fn Node.may_fit(self, graph: Graph, unit_weights: [Int], min_size: Int, max_
   if max(smallest, min_size) > max_size { return false }
 
   smallest >= min_size
-    or @members.size + coloring.weight_bound(graph, @candidates, unit_weights) >= min_size
+    or @members.size + coloring.weight_bound(graph, @candidates, none) >= min_size
 }
 
 // Of the items that go with all the members, returns one that goes with the most candidates, since

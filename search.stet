@@ -13,14 +13,7 @@ import ./query { Query }
 type Frame { node: Node, branches: BitSet? = none }
 
 // A listing in progress. A copy carries on from the same place, independently.
-pub type Search {
-  pub readonly graph: Graph,
-  pub readonly query: Query,
-  // A 1 for each item, which turns a bound on weight into a bound on size.
-  unit_weights: List<Int>,
-  path: List<Frame>,
-}
-  claim @unit_weights.size == @graph.item_count() and every weight in @unit_weights { weight == 1 }
+pub type Search { pub readonly graph: Graph, pub readonly query: Query, path: List<Frame> }
   claim every frame in @path { frame.is_valid(@graph, @query) }
 
 spec fn Frame.is_valid(self, graph: Graph, query: Query) -> Bool {
@@ -50,7 +43,7 @@ internal fn Search.new(graph: Graph, query: Query) -> Search {
 
   var path = List<Frame>()
   if Node.root(graph, query.required, query.ruled_out) is some(node) { path.push(Frame { node }) }
-  Search { graph, query, unit_weights: List.filled(graph.item_count(), 1), path }
+  Search { graph, query, path }
 }
 
 pub Search is Iterator {
@@ -111,7 +104,7 @@ internal fn Search.step(edit self) -> List<Int>? {
   Frame { node, branches } = try @path.pop()
   if branches is some(untried) {
     @descend(node, untried)
-  } else if node.may_fit(@graph, @unit_weights, @query.min_size, @query.max_size) {
+  } else if node.may_fit(@graph, @query.min_size, @query.max_size) {
     pivot = node.pivot(@graph) else {
       spec leaf = node
       found = node.members.sorted()
