@@ -2,8 +2,9 @@
 
 import bitset { BitSet }
 import ./bundle { slot_mates_admit }
+import ./floor_lemmas { blocks_have_room, few_fit, has_room }
 import ./puzzle { Puzzle, block_has_home }
-import ./timetable_lemmas { clash_needs_two, part_fits, shared_out }
+import ./timetable_lemmas { clash_needs_two, few_heavy_items_fit, part_fits, shared_out }
 import ./timetable_terms {
   any_pair_clashes, is_floor, is_high_enough, is_timetable, item_weight, slot_weight, weight_limit,
 }
@@ -65,6 +66,18 @@ fn by_heavy_items(puzzle: Puzzle) -> Int {
   claim is_floor(puzzle.graph, puzzle.rules, result)
 
   seats = puzzle.rules.seats else return 0
+  prove every slots: List<List<Int>> {
+    if is_timetable(puzzle.graph, puzzle.rules, slots) {
+      has_room(seats.weights, seats.limit, slots.size)
+    }
+  } by {
+    prove every threshold in 1..=seats.limit {
+      few_fit(seats.weights, seats.limit, threshold, slots.size)
+    } by {
+      few_heavy_items_fit(puzzle.graph, puzzle.rules, seats, slots, threshold)
+    }
+  }
+
   slots_for_largest(seats.weights, seats.limit)
 }
 
@@ -74,6 +87,22 @@ fn by_large_blocks(puzzle: Puzzle) -> Int {
 
   sizes = puzzle.blocks.map(block => Int(block.members.size))
   weights = puzzle.blocks.map(block => block.weight)
+  prove every slots: List<List<Int>> {
+    if is_timetable(puzzle.graph, puzzle.rules, slots) {
+      has_room(sizes, puzzle.rules.rooms, slots.size)
+        and has_room(weights, weight_limit(puzzle.rules), slots.size)
+    }
+  } by {
+    blocks_have_room(puzzle, slots, _ => 1, sizes, puzzle.rules.rooms)
+    blocks_have_room(
+      puzzle,
+      slots,
+      item => item_weight(puzzle.rules, item),
+      weights,
+      weight_limit(puzzle.rules),
+    )
+  }
+
   max(
     slots_for_largest(sizes, puzzle.rules.rooms),
     slots_for_largest(weights, puzzle.rules.max_weight()),
@@ -82,11 +111,27 @@ fn by_large_blocks(puzzle: Puzzle) -> Int {
 
 // The most slots that the largest few amounts would need, even if each were the least of those.
 fn slots_for_largest(amounts: [Int], limit: Int) -> Int {
+  claim every slot_count: Size {
+    if has_room(amounts, limit, slot_count) { result <= slot_count }
+  }
+
+  sorted = amounts.sorted()
   var floor = 0
-  for smaller, threshold in amounts.sorted() {
-    if 0 < threshold <= limit {
-      floor = max(floor, (amounts.size - smaller).ceil_div(limit / threshold))
+  for smaller, threshold in sorted {
+    invariant every slot_count: Size {
+      if has_room(amounts, limit, slot_count) { floor <= slot_count }
     }
+
+    if not (0 < threshold <= limit) { continue }
+    needed = (sorted.size - smaller).ceil_div(limit / threshold)
+    prove sorted[smaller..].count(amount => amount >= threshold) == sorted.size - smaller
+    prove sorted.count(amount => amount >= threshold) >= sorted.size - smaller
+    prove amounts.count(amount => amount >= threshold) >= sorted.size - smaller
+    prove every slot_count: Size {
+      if few_fit(amounts, limit, threshold, slot_count) { needed <= slot_count }
+    }
+
+    floor = max(floor, needed)
   }
 
   floor

@@ -4,14 +4,14 @@
 import bitset { BitSet }
 import ./coloring
 import ./definitions {
-  are_items, avoids, group_weight, is_choice, is_clique, is_maximal, qualifies, same_members,
-  weight_of,
+  are_items, avoids, can_join, group_weight, is_in, is_choice, is_clique, is_maximal, qualifies,
+  same_members, weight_of,
 }
 import ./graph { Graph }
 import ./lemmas
-import ./node { Node, weight_of_covered }
+import ./node { Node, choice_completes_group, group_has_choice, weight_of_covered }
 import ./order { Order }
-import ./parts
+import ./parts { is_in_any, share_is_choice, stands_apart }
 import ./query { Query }
 import ./search { Search }
 
@@ -47,17 +47,40 @@ pub fn find(graph: Graph, weights: [Int], query: Query) -> WeightedGroup? {
   claim is_heaviest(graph, weights, query, result)
 
   root = try Node.root(graph, query.required, query.ruled_out)
+  joinable = root.joinable()
+  prove every item: Int { joinable.has(item) == can_join(graph, root.members, item) }
+  prove every group: List<Int> {
+    if qualifies(graph, query, group) {
+      is_choice(graph, joinable, root.candidates, root.choice_in(group))
+        and group.size == root.members.size + root.choice_in(group).size
+        and group.size <= graph.item_count()
+        and group_weight(group, weights)
+          == group_weight(root.members, weights) + group_weight(root.choice_in(group), weights)
+    }
+  } by {
+    group_has_choice(graph, root, joinable, group, weights)
+  }
+
   if query.max_size < root.members.size { return none }
   fewest = max(query.min_size, root.members.size) - root.members.size
   most = query.max_size - root.members.size
   choice = try if fewest == 0 and query.max_size >= graph.item_count() {
-    heaviest_by_parts(graph, weights, root.joinable(), root.candidates)
+    heaviest_by_parts(graph, weights, joinable, root.candidates)
   } else {
     // What one part gives decides how many the others may, so they're searched together.
-    heaviest_choice(graph, weights, root.joinable(), root.candidates, fewest, most)
+    heaviest_choice(graph, weights, joinable, root.candidates, fewest, most)
   }
 
-  members = (root.members + choice).sorted()
+  proof choice_completes_group(graph, root, joinable, choice)
+  var members = copy root.members
+  members.extend(choice)
+  spec unsorted = members
+  members.sort()
+  proof lemmas.order_is_irrelevant(graph, members, unsorted)
+  proof permutation_sum(members, unsorted, item => weight_of(weights, item))
+  prove qualifies(graph, query, members)
+  prove group_weight(members, weights)
+    == group_weight(root.members, weights) + group_weight(choice, weights)
   WeightedGroup { members, weight: total_weight(members, weights) }
 }
 
@@ -73,12 +96,65 @@ fn heaviest_by_parts(graph: Graph, weights: [Int], items: BitSet, allowed: BitSe
   }
 
   // The easiest come first, since one that has no choice settles the answer.
+  queue = parts.split(graph, items).sorted_by(part => part.count_shared(allowed))
+  prove every item: Int {
+    queue.count(part => is_in(part, item)) == Int(items.has(item))
+  }
+
+  prove every part in queue { stands_apart(graph, part, items) }
+
   var best = List<Int>()
-  for part in parts.split(graph, items).sorted_by(part => part.count_shared(allowed)) {
-    best += try heaviest_choice(graph, weights, part, allowed, 0, Int.max_value())
+  for done, part in queue {
+    // `best` is the heaviest choice from the parts that are done.
+    invariant is_clique(graph, best) and every item in best {
+      is_in(items, item) and is_in(allowed, item) and is_in_any(queue[..done], item)
+    }
+
+    invariant every item in 0..graph.item_count() {
+      if is_in_any(queue[..done], item) { not can_join(graph, best, item) }
+    }
+
+    invariant every choice: List<Int> {
+      if is_choice(graph, items, allowed, choice) {
+        weight_in_any(choice, queue[..done], weights) <= group_weight(best, weights)
+      }
+    }
+
+    prove stands_apart(graph, part, items)
+    prove every item: Int {
+      is_in_any(queue[..done + 1], item) == (is_in_any(queue[..done], item) or is_in(part, item))
+        and not (is_in_any(queue[..done], item) and is_in(part, item))
+    }
+
+    prove every choice: List<Int> {
+      if is_choice(graph, items, allowed, choice) {
+        is_choice(graph, part, allowed, choice.filter(item => is_in(part, item)))
+          and weight_in_any(choice, queue[..done + 1], weights)
+            == weight_in_any(choice, queue[..done], weights)
+              + group_weight(choice.filter(item => is_in(part, item)), weights)
+      }
+    } by {
+      share_is_choice(graph, items, part, allowed, choice)
+      filter_sum(choice, item => is_in(part, item), item => weight_of(weights, item))
+    }
+
+    share = try heaviest_choice(graph, weights, part, allowed, 0, Int.max_value())
+    proof lemmas.cliques_join(graph, best, share)
+    best += share
+  }
+
+  prove every item: Int { is_in_any(queue, item) == items.has(item) }
+  prove every choice: List<Int> {
+    if is_choice(graph, items, allowed, choice) {
+      weight_in_any(choice, queue, weights) == group_weight(choice, weights)
+    }
   }
 
   best
+}
+
+spec fn weight_in_any(group: [Int], some_parts: [BitSet], weights: [Int]) -> Int {
+  group.sum(item => if is_in_any(some_parts, item) { weight_of(weights, item) } else { 0 })
 }
 
 // The search runs on a copy of the part that has the heaviest items first. It then meets a heavy
@@ -109,8 +185,34 @@ fn heaviest_choice(
   ruled_out = BitSet.of(ranks.filter(rank => not allowed.has(order.items[rank])))
   ranked_query = Query { ruled_out: lost_items(ranked_graph, ruled_out), min_size, max_size }
 
-  best = try branch_and_bound(ranked_graph, ranked_weights, ranked_query)
-  best.members.map(rank => Int(order.items[rank]))
+  prove every rank, item in order.items { ruled_out.has(rank) == not allowed.has(item) } by {
+    prove ranks[rank] == rank
+  }
+
+  ranked_best = branch_and_bound(ranked_graph, ranked_weights, ranked_query)
+  prove every choice: List<Int> {
+    if is_choice(graph, part, allowed, choice) and min_size <= choice.size <= max_size {
+      ranked_best is some(best) and group_weight(choice, weights) <= best.weight
+    }
+  } by {
+    spec ranked = choice.map(item => Int(order.ranks.get(item) else 0))
+    prove every at, item in choice {
+      0 <= ranked[at] < order.items.size and order.items[ranked[at]] == item
+    }
+
+    lemmas.renumbering_keeps_groups(graph, ranked_graph, order, allowed, choice, ranked)
+    lemmas.same_weights(choice, weights, ranked, ranked_weights)
+    prove every rank in ranked { not ruled_out.has(rank) }
+    prove qualifies(ranked_graph, ranked_query, ranked)
+  }
+
+  best = try ranked_best
+  members = best.members.map(rank => Int(order.items[rank]))
+  prove every rank in best.members { not ruled_out.has(rank) }
+  prove every item in members { is_in(allowed, item) }
+  proof lemmas.renumbering_keeps_groups(graph, ranked_graph, order, allowed, members, best.members)
+  proof lemmas.same_weights(best.members, ranked_weights, members, weights)
+  members
 }
 
 // The ruled-out items, and others that they leave in no group. As candidates, those would keep the
@@ -123,9 +225,22 @@ fn lost_items(graph: Graph, ruled_out: BitSet) -> List<Int> {
     }
   }
 
-  List
-    .filled_by(graph.item_count(), item => item)
-    .filter(item => ruled_out.has(item) or is_shadowed(graph, ruled_out, item))
+  var lost = List<Int>()
+  for item in 0..graph.item_count() {
+    invariant every earlier in 0..item {
+      if ruled_out.has(earlier) { lost.has(earlier) }
+    }
+
+    invariant every group: List<Int> {
+      if is_maximal(graph, group) and every member in group { not ruled_out.has(member) } {
+        avoids(group, lost)
+      }
+    }
+
+    if ruled_out.has(item) or is_shadowed(graph, ruled_out, item) { lost.push(item) }
+  }
+
+  lost
 }
 
 // Whether one ruled-out item goes with this one and all of its remaining partners, and so could

@@ -2,9 +2,11 @@
 
 import bitset { BitSet }
 import ./definitions {
-  can_join, count_in, group_weight, includes, is_in, is_maximal, same_members, weight_of,
+  are_items, can_join, count_in, is_choice, is_clique, group_weight, includes, is_in, is_maximal,
+  same_members, weight_of,
 }
 import ./graph { Graph }
+import ./order { Order }
 
 // Adding up the items of `part` as they're met in `whole` gives the same sum.
 pub proof fn sum_of_part(whole: [Int], part: [Int], f: fn(Int) -> Int) {
@@ -29,31 +31,43 @@ pub proof fn same_when_ascending(a: [Int], b: [Int]) {
   if same_members(a, b) { same_members_sorted(a, b, (x, y) => x < y) }
 }
 
-// If `to` is `from` with each item renumbered by `forward`, then they have the same maximal groups.
+// If `ranked` is the graph renumbered by the order, its maximal groups are the choices from the
+// order's items.
 pub proof fn renumbering_keeps_groups(
-  from: Graph,
-  to: Graph,
-  forward: [Size],
-  back: [Size],
-  group: [Int],
+  graph: Graph,
+  ranked: Graph,
+  order: Order,
+  allowed: BitSet,
+  choice: [Int],
   image: [Int],
 ) {
-  require from.item_count() == to.item_count(),
-    forward.size == from.item_count(),
-    back.size == to.item_count()
-  require every a, b in forward { b < back.size and back[b] == a }
-  require every b, a in back { a < forward.size and forward[a] == b }
-  require every a in 0..forward.size {
-    every b in 0..forward.size { from.links(a, b) == to.links(forward[a], forward[b]) }
+  require ranked.item_count() == order.items.size, are_items(graph, order.chosen)
+  require every a in 0..order.items.size {
+    every b in 0..order.items.size {
+      ranked.links(a, b) == graph.links(order.items[a], order.items[b])
+    }
   }
 
-  require is_maximal(from, group),
-    image.size == group.size,
-    every at, item in group { image[at] == forward[item] }
-  claim is_maximal(to, image)
+  require image.size == choice.size,
+    every at, rank in image {
+      0 <= rank < order.items.size and order.items[rank] == choice[at]
+    }
 
-  prove every item in 0..back.size { not can_join(to, image, item) } by {
-    prove not can_join(from, group, back[item])
+  require every item in choice { is_in(allowed, item) }
+  claim is_maximal(ranked, image) == is_choice(graph, order.chosen, allowed, choice)
+
+  prove is_clique(ranked, image) == is_clique(graph, choice)
+  prove every item in choice { is_in(order.chosen, item) }
+  prove every rank, item in order.items {
+    can_join(ranked, image, rank) == can_join(graph, choice, item)
+  }
+}
+
+pub proof fn cliques_join(graph: Graph, a: [Int], b: [Int]) {
+  require is_clique(graph, a), is_clique(graph, b), every item in b { can_join(graph, a, item) }
+  claim is_clique(graph, a + b)
+  claim every item in 0..graph.item_count() {
+    can_join(graph, a + b, item) == (can_join(graph, a, item) and can_join(graph, b, item))
   }
 }
 

@@ -27,8 +27,21 @@ pub fn Order.heaviest_first(chosen: BitSet, weights: [Int]) -> Order {
   }
 
   keyed = chosen.list().map(item => (-i128(weights[item]), item))
+  prove keyed.all_distinct(((_, item)) => item)
   items = keyed.sorted().map(((_, item)) => item)
+  prove items.all_distinct(item => item)
+  prove every item in items { chosen.has(item) }
+  prove every item in chosen.list() { items.has(item) }
+  prove every item: Int {
+    if chosen.has(item) { items.has(item) }
+  }
+
   var ranks = Map<Int, Size>()
-  for rank, item in items { ranks[item] = rank }
+  for rank, item in items {
+    invariant every earlier in 0..rank { ranks.get(items[earlier]) == earlier }
+
+    ranks[item] = rank
+  }
+
   Order { chosen, items, ranks }
 }

@@ -2,8 +2,9 @@
 // maximal choice from each part, so the parts can be searched one at a time.
 
 import bitset { BitSet }
-import ./definitions { are_items, count_in }
+import ./definitions { are_items, can_join, count_in, is_choice, is_in }
 import ./graph { Graph }
+import ./lemmas { count_falls }
 
 // The part is some of the items, and goes with all the others.
 pub spec fn stands_apart(graph: Graph, part: BitSet, items: BitSet) -> Bool {
@@ -25,8 +26,16 @@ pub fn split(graph: Graph, items: BitSet) -> List<BitSet> {
   var parts = List<BitSet>(), rest = copy items
   while rest.first_from(0) is some(first) {
     decreases count_in(graph, rest)
+    invariant every item: Int {
+      parts.count(part => part.has(item)) + Int(rest.has(item)) == Int(items.has(item))
+    }
 
+    invariant stands_apart(graph, rest, items)
+    invariant every part in parts { stands_apart(graph, part, items) }
+
+    spec before = rest
     parts.push(remove_part(graph, edit rest, first))
+    proof count_falls(graph, before, rest, first)
   }
 
   parts
@@ -44,14 +53,53 @@ fn remove_part(graph: Graph, edit rest: BitSet, first: Size) -> BitSet {
   rest.remove(first)
   while rest.first_from(0) is not none {
     decreases count_in(graph, unvisited)
+    invariant not rest.has(first) and every a: Int {
+      (if rest.has(a) { unvisited.has(a) }) and if unvisited.has(a) { part.has(a) }
+    }
+
+    // What's left goes with every item that has been visited.
+    invariant every a: Int {
+      if part.has(a) and not unvisited.has(a) {
+        every b: Int {
+          if rest.has(b) { graph.links(a, b) }
+        }
+      }
+    }
 
     var reached = copy unvisited
     reached.remove_all(rest)
     item = reached.first_from(0) else break
+    spec before = unvisited
     unvisited.remove(item)
+    proof count_falls(graph, before, unvisited, item)
     rest.retain_all(graph.neighbors(item))
   }
 
   part.remove_all(rest)
   part
+}
+
+pub spec fn is_in_any(parts: [BitSet], item: Int) -> Bool {
+  parts.count(part => is_in(part, item)) > 0
+}
+
+// What a choice has of one part is a choice from that part.
+pub proof fn share_is_choice(
+  graph: Graph,
+  items: BitSet,
+  part: BitSet,
+  allowed: BitSet,
+  choice: [Int],
+) {
+  require stands_apart(graph, part, items), is_choice(graph, items, allowed, choice)
+
+  spec share = choice.filter(item => is_in(part, item))
+  claim is_choice(graph, part, allowed, share)
+
+  filter_is(choice, item => is_in(part, item))
+  prove every item in 0..graph.item_count() {
+    if part.has(item) { not can_join(graph, share, item) }
+  } by {
+    prove not can_join(graph, choice, item)
+  }
 }
