@@ -37,16 +37,9 @@ pub proof fn blocks_have_room(
       large_in(puzzle, totals, threshold, slot, totals.size) <= limit / threshold
     } by {
       large_blocks_add_up(puzzle, slot, amount, totals, threshold, totals.size)
-      prove slot.sum(item => if is_before(puzzle, item, totals.size) { amount(item) } else { 0 })
-        == slot.sum(amount)
     }
 
     large_blocks_have_homes(puzzle, slots, totals, threshold, totals.size)
-    sum_le(
-      slots,
-      slot => large_in(puzzle, totals, threshold, slot, totals.size),
-      _ => limit / threshold,
-    )
   }
 }
 
@@ -83,7 +76,6 @@ proof fn large_blocks_add_up(
     prove slot.sum(item => if is_before(puzzle, item, done) { amount(item) } else { 0 })
       == slot.sum(item => if is_before(puzzle, item, done - 1) { amount(item) } else { 0 })
         + slot.sum(item => if members.has(item) { amount(item) } else { 0 })
-    prove slot.sum(item => if members.has(item) { amount(item) } else { 0 }) >= 0
     if includes(slot, members) { sum_of_part(slot, members, amount) }
   }
 }
@@ -108,7 +100,5 @@ proof fn large_blocks_have_homes(
     prove slots.sum(slot => large_in(puzzle, totals, threshold, slot, done))
       == slots.sum(slot => large_in(puzzle, totals, threshold, slot, done - 1))
         + slots.sum(slot => Int(totals[done - 1] >= threshold and includes(slot, members)))
-    prove slots.sum(slot => Int(totals[done - 1] >= threshold and includes(slot, members)))
-      >= Int(totals[done - 1] >= threshold)
   }
 }

@@ -118,15 +118,9 @@ fn slots_for_largest(amounts: [Int], limit: Int) -> Int {
   sorted = amounts.sorted()
   var floor = 0
   for smaller, threshold in sorted {
-    invariant every slot_count: Size {
-      if has_room(amounts, limit, slot_count) { floor <= slot_count }
-    }
-
     if not (0 < threshold <= limit) { continue }
     needed = (sorted.size - smaller).ceil_div(limit / threshold)
     prove sorted[smaller..].count(amount => amount >= threshold) == sorted.size - smaller
-    prove sorted.count(amount => amount >= threshold) >= sorted.size - smaller
-    prove amounts.count(amount => amount >= threshold) >= sorted.size - smaller
     prove every slot_count: Size {
       if few_fit(amounts, limit, threshold, slot_count) { needed <= slot_count }
     }

@@ -77,7 +77,6 @@ pub fn find(graph: Graph, weights: [Int], query: Query) -> WeightedGroup? {
   spec unsorted = members
   members.sort()
   proof lemmas.order_is_irrelevant(graph, members, unsorted)
-  proof permutation_sum(members, unsorted, item => weight_of(weights, item))
   prove qualifies(graph, query, members)
   prove group_weight(members, weights)
     == group_weight(root.members, weights) + group_weight(choice, weights)
@@ -196,10 +195,6 @@ fn heaviest_choice(
     }
   } by {
     spec ranked = choice.map(item => Int(order.ranks.get(item) else 0))
-    prove every at, item in choice {
-      0 <= ranked[at] < order.items.size and order.items[ranked[at]] == item
-    }
-
     lemmas.renumbering_keeps_groups(graph, ranked_graph, order, allowed, choice, ranked)
     lemmas.same_weights(choice, weights, ranked, ranked_weights)
     prove every rank in ranked { not ruled_out.has(rank) }
@@ -208,8 +203,6 @@ fn heaviest_choice(
 
   best = try ranked_best
   members = best.members.map(rank => Int(order.items[rank]))
-  prove every rank in best.members { not ruled_out.has(rank) }
-  prove every item in members { is_in(allowed, item) }
   proof lemmas.renumbering_keeps_groups(graph, ranked_graph, order, allowed, members, best.members)
   proof lemmas.same_weights(best.members, ranked_weights, members, weights)
   members
@@ -231,6 +224,7 @@ fn lost_items(graph: Graph, ruled_out: BitSet) -> List<Int> {
       if ruled_out.has(earlier) { lost.has(earlier) }
     }
 
+    // A group that has no ruled-out item has no lost one.
     invariant every group: List<Int> {
       if is_maximal(graph, group) and every member in group { not ruled_out.has(member) } {
         avoids(group, lost)

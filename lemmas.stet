@@ -57,7 +57,6 @@ pub proof fn renumbering_keeps_groups(
   claim is_maximal(ranked, image) == is_choice(graph, order.chosen, allowed, choice)
 
   prove is_clique(ranked, image) == is_clique(graph, choice)
-  prove every item in choice { is_in(order.chosen, item) }
   prove every rank, item in order.items {
     can_join(ranked, image, rank) == can_join(graph, choice, item)
   }

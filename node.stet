@@ -237,7 +237,6 @@ pub proof fn choice_completes_group(graph: Graph, node: Node, joinable: BitSet, 
   claim is_maximal(graph, node.members + choice) and node.covers(node.members + choice)
   claim node.members.size + choice.size <= graph.item_count()
 
-  lemmas.cliques_join(graph, node.members, choice)
   pigeonhole_in_range(node.members + choice, item => item, 0, graph.item_count())
 }
 

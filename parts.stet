@@ -30,8 +30,9 @@ pub fn split(graph: Graph, items: BitSet) -> List<BitSet> {
       parts.count(part => part.has(item)) + Int(rest.has(item)) == Int(items.has(item))
     }
 
+    // No clash leads out of a part, or out of what's left.
     invariant stands_apart(graph, rest, items)
-    invariant every part in parts { stands_apart(graph, part, items) }
+      and every part in parts { stands_apart(graph, part, items) }
 
     spec before = rest
     parts.push(remove_part(graph, edit rest, first))
@@ -95,11 +96,4 @@ pub proof fn share_is_choice(
 
   spec share = choice.filter(item => is_in(part, item))
   claim is_choice(graph, part, allowed, share)
-
-  filter_is(choice, item => is_in(part, item))
-  prove every item in 0..graph.item_count() {
-    if part.has(item) { not can_join(graph, share, item) }
-  } by {
-    prove not can_join(graph, choice, item)
-  }
 }
