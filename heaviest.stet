@@ -1,11 +1,11 @@
 // Finds the heaviest group by branch and bound. It makes the listing's own walk, but skips each
-// node that can't beat the best group so far.
+// node that can't beat the best group so far. Parts that no clash joins are searched one by one.
 
 import bitset { BitSet }
 import ./coloring
 import ./definitions {
-  are_items, avoids, can_join, group_weight, is_in, is_choice, is_clique, is_maximal, qualifies,
-  same_members, weight_of,
+  are_items, can_join, group_weight, is_choice, is_clique, is_in, qualifies, same_members,
+  weight_of,
 }
 import ./graph { Graph }
 import ./lemmas
@@ -13,6 +13,7 @@ import ./node { Node, choice_completes_group, group_has_choice, weight_of_covere
 import ./order { Order }
 import ./parts { is_in_any, share_is_choice, stands_apart }
 import ./query { Query }
+import ./ruling_out { lost_items }
 import ./search { Search }
 
 // The weight is an i128 so that no sum of Ints can overflow it.
@@ -206,51 +207,6 @@ fn heaviest_choice(
   proof lemmas.renumbering_keeps_groups(graph, ranked_graph, order, allowed, members, best.members)
   proof lemmas.same_weights(best.members, ranked_weights, members, weights)
   members
-}
-
-// The ruled-out items, and others that they leave in no group. As candidates, those would keep the
-// ceilings above the weight of any group, so that nothing was skipped.
-fn lost_items(graph: Graph, ruled_out: BitSet) -> List<Int> {
-  proved require are_items(graph, ruled_out)
-  claim every group: List<Int> {
-    if is_maximal(graph, group) {
-      avoids(group, result) == every item in group { not ruled_out.has(item) }
-    }
-  }
-
-  var lost = List<Int>()
-  for item in 0..graph.item_count() {
-    invariant every earlier in 0..item {
-      if ruled_out.has(earlier) { lost.has(earlier) }
-    }
-
-    // A group that has no ruled-out item has no lost one.
-    invariant every group: List<Int> {
-      if is_maximal(graph, group) and every member in group { not ruled_out.has(member) } {
-        avoids(group, lost)
-      }
-    }
-
-    if ruled_out.has(item) or is_shadowed(graph, ruled_out, item) { lost.push(item) }
-  }
-
-  lost
-}
-
-// Whether one ruled-out item goes with this one and all of its remaining partners, and so could
-// join any group of those.
-fn is_shadowed(graph: Graph, ruled_out: BitSet, item: Size) -> Bool {
-  proved require item < graph.item_count()
-  claim every group: List<Int> {
-    if result and is_maximal(graph, group) and group.has(item) {
-      any member in group { ruled_out.has(member) }
-    }
-  }
-
-  var shadows = copy ruled_out, remaining = copy graph.neighbors(item)
-  shadows.retain_all(remaining)
-  remaining.remove_all(ruled_out)
-  shadows.list().any(shadow => graph.neighbors(shadow).has_all(remaining))
 }
 
 fn branch_and_bound(graph: Graph, weights: [Int], query: Query) -> WeightedGroup? {
