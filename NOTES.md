@@ -26,15 +26,17 @@ None.
 ## Other rules
 - A required or ruled-out position that has no item is refused even if there would be no groups, and
   so are bad weights.
-- Of several faults, the `Problem` names a wrong count of weights, or else the first negative weight,
-  or else the first required position that has no item, or else the first such ruled-out one.
+- Of several faults, the `Problem` names a wrong count of weights, or else the first negative
+  weight, or else the first required position that has no item, or else the first such ruled-out
+  one.
 - Ruling items out can change the order of the groups that are left, and which wins a tie for the
   heaviest. The order of the ruled-out positions, and repeats among them, change neither.
 - Bounds that no size can meet, such as a minimum above the maximum or a negative maximum, yield
   nothing, and aren't refused.
 - Items that are equal are still separate items.
 - The heaviest group is a maximal one, so it includes members that weigh nothing. In a tie, it
-  needn't be the one that's listed first.
+  needn't be the one that's listed first, and a size bound can change which it is, even one that
+  every group meets.
 - Of several faults in a call for a timetable, the `Problem` names the weights as above, or else the
   first position that has no item, or else the room limit, the weight limit or the effort, in that
   order.

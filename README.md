@@ -63,7 +63,7 @@ same way. With no items, the empty group is the only one.
 ### Ruling items out
 
 A ruled-out item keeps its position and still needs a weight. No pair is tested again. Ruling out
-usually saves work, but not always: see "Time and memory".
+usually saves work, but not always: see "What can still be slow".
 
 Like a size bound, **ruling out only filters.** A group that has the item is skipped, and you don't
 get the rest of it instead, since the item could join that. Above, "emu" goes with every other word,
@@ -94,7 +94,8 @@ The `Rules` can be left out, and so can each of their fields. Both limits are in
 **The floor** is a number of slots that no timetable for your question can go below. It's at least
 what the rooms alone demand, and what the seats do, and it's at least two if any pair clashes. If it
 equals the number of slots, the timetable is as short as can be, and the search stopped there.
-Otherwise there may or may not be a shorter one.
+Otherwise there may or may not be a shorter one. If nothing clashes, and every item is in a joined
+list of the same size and weight, the floor equals the number of slots with no effort at all.
 
 **A call can fail in two ways,** which `catch Problem(why)` and `catch NoTimetable(why)` tell apart.
 Bad input is a `Problem`, even if there's also no timetable. That means bad weights or positions as
@@ -127,7 +128,8 @@ search that either meets the floor or raises it.
 
 With `:unlimited` you get the fewest slots possible, but **you may wait for ever in practice.** If
 half the pairs clash at random, 60 items take around a second, and a few more take many times that.
-A large question only ends soon if its floor is easy to meet, as the college's is with six rooms.
+Some questions of only 26 items stall: see "What can still be slow". A large question only ends soon
+if its floor is easy to meet, as the college's is with six rooms.
 
 Making a timetable copies the graph's rows. The exhaustive search also keeps a draft for each choice
 that it may come back to, so at worst its memory grows as n². It took 60 MB for 5,000 items.
@@ -136,16 +138,17 @@ that it may come back to, so at worst its memory grows as n². It took 60 MB for
 
 There can be 3^(n/3) groups of n items, and **the search can take exponential time, even between two
 results.** A graph of n items takes up to about n²/8 bytes, or twice that with its rows' spare room.
-Its searches share it, but `heaviest_group` makes a second one while it runs. A search on its way to
-a group of k items holds about kn/2 + 4k² bytes, and doesn't keep the groups that it has returned.
+Its searches share it, but `heaviest_group` makes up to a second one while it runs. A search on its
+way to a group of k items holds about kn/2 + 4k² bytes and a copy of its query, and doesn't keep the
+groups that it has returned.
 
-A large group is slow even if it's the only one, since a pivot is chosen for each member. If all n
-items go together, the time grows as n³: about 5 s for 10,000 items, and a minute for 20,000.
+`heaviest_group` looks only at the items that go with all the required members. Without size bounds,
+it also splits those into sets with no clash between one set and another, and searches each alone.
+So small departments are quick, however many there are.
 
-Ruling items out usually saves time. With half of the 20,000 items below ruled out, the listing takes
-a third as long. But `heaviest_group` prunes by the best group that it has found, so ruling out
-can make it far slower, up to about as slow as that query's listing. One ruled-out item can do that,
-even if most groups are left. REVIEWS.md has an example.
+Ruling items out usually saves time. With half of the 20,000 items below ruled out, the listing
+takes a third as long. If ruling out one item leaves others in no group, `heaviest_group` drops
+those too before it searches.
 
 These times are for random graphs, on one core.
 
@@ -153,8 +156,28 @@ These times are for random graphs, on one core.
 |-:|-:|-|-:|
 | 1,000 | 30% | List 15.7 million groups | 10 s |
 | 20,000 | 0.5% | List 770,000 groups | 3 s |
+| 20,000 | 0.5% | Find the heaviest group that has a given item | 0.2 ms |
 | 100,000 | 0.02% | Test the pairs and list a million groups, in 1.9 GB | 18 s |
 | 200 | 80% | Find the heaviest group | 1 s |
+
+### What can still be slow
+
+- **The heaviest group of a large set that clashes tie together,** if most of its pairs are
+  compatible. The college's 300 courses, weighed by class size, take minutes. One item that clashes
+  with every department ties them together, even if it's ruled out.
+- **The heaviest group with size bounds.** The departments are then searched together, so 120 items
+  in small ones can stall.
+- **The heaviest group with items ruled out of a large set.** The search prunes by the best group
+  that it has found, so losing the heavy ones can make it about as slow as that query's listing.
+- **A query that leaves few of very many groups, or none.** Size bounds and ruled-out items only
+  filter, so a `max_size` that's just too small can stall a listing of 90 items.
+- **Listing a large group,** even if it's the only one, since a pivot is chosen for each member. If
+  all n items go together, the time grows as n³: about 5 s for 10,000 items, and a minute for
+  20,000.
+- **A timetable with no limit on effort, even of only 26 items.** Take two rooms and two departments
+  whose courses go together only within a department. With 11 courses in each it takes about 20 s,
+  and with 13 there's no answer after minutes. Joined lists of mixed sizes, or a tight fit of seats,
+  can stall it too, though nothing clashes.
 
 ## What's proved
 
@@ -224,16 +247,21 @@ In all of those, "compatible" means what the graph says. These two say that it m
   which groups are listed.
 - That required members, ruled-out items, size bounds and weights save work on some graphs that have
   far too many groups to visit. They don't on every graph.
+- That the heaviest group comes quickly with a required member, in small departments, and when
+  ruling out an item leaves others in no group.
 - The memory figures under "Time and memory", for groups of up to 500 items.
 - That a copy of a search carries on by itself.
 - The wording of each `Problem` and `NoTimetable`, and which of several faults a `Problem` names.
 - That leaving out the `Rules`, or one of their fields, sets no limit.
 - That more effort never gives more slots. It's proved that no step of the search adds a slot, and
   only tested that more effort takes the same steps first.
+- That the floor equals the slots when nothing clashes and the joined lists are alike.
 - How few slots a limited effort finds, and that the search stops at the floor.
 
 The tests also compare the results with checking every subset, for all graphs of up to five items
 and random ones of up to ten. They compare timetables with trying every split, for up to nine items.
 test/large.stet runs graphs of up to 20,000 items. It checks that 300 items get a timetable within
-10 s, and that ruling out all but one of 3^30 groups leaves under a second's work. The other times,
-and a timetable's memory, were measured by hand, and nothing checks them.
+10 s, and that ruling out all but one of 3^30 groups leaves under a second's work, as do 18,000
+items in small departments. test/proteins.stet checks that heaviest groups with a required member
+take under five times as long as their listings, and that 2,000 stored searches fit in 100 MB. The
+other times, and a timetable's memory, were measured by hand, and nothing checks them.
