@@ -86,6 +86,24 @@ fn check_ruling_out() {
   })
 }
 
+fn weighs_within_a_second(graph: Graph, weights: [Int], weight: Int) -> Bool {
+  start = Clock.monotonic()
+  cliques.heaviest_group(graph, weights)?.weight == weight and Clock.monotonic() - start < 1s
+}
+
+// The last item of each graph clashes with all the others, so they're searched together.
+fn check_skipping() {
+  check("the heaviest of 3^60 groups", () => {
+    graph = Graph.of(numbers(181), (a, b) => b < 180 and a / 3 != b / 3)
+    weighs_within_a_second(graph, numbers(180).map(item => item % 3) + [1], 120)
+  })
+
+  check("the heaviest of 2^40 groups that tie", () => {
+    graph = Graph.of(numbers(161), (a, b) => b < 160 and (a / 4 != b / 4 or a % 4 + b % 4 == 3))
+    weighs_within_a_second(graph, numbers(160).map(item => [1, 100, 1, 100][item % 4]) + [1], 4040)
+  })
+}
+
 fn check_departments() {
   for size in [1, 3, 10] {
     // Neighbors in a department clash, so its best is all the even items or all the odd ones.
@@ -94,9 +112,7 @@ fn check_departments() {
     weights = items.map(item => 2 + item % size % 2)
     each_best = max(2 * size.ceil_div(2), 3 * (size / 2))
     check("18,000 in departments of {size}", () => {
-      start = Clock.monotonic()
-      cliques.heaviest_group(graph, weights)?.weight == each_best * (18_000 / size)
-        and Clock.monotonic() - start < 1s
+      weighs_within_a_second(graph, weights, each_best * (18_000 / size))
     })
   }
 }
@@ -119,6 +135,7 @@ fn main() {
   check("300 items, half the pairs", () => heaviest_agrees_with_listing(random_graph(300, 500)))
   check("20,000 items, 1 pair in 200", () => heaviest_agrees_with_listing(random_graph(20_000, 5)))
   check_ruling_out()
+  check_skipping()
   check_departments()
   check_timetables()
 }

@@ -2,6 +2,7 @@
 
 import cliques { Graph, Query, WeightedGroup }
 import random
+import ./graphs { fours, triples }
 import ./model { World, draw, numbers, weight_of }
 
 // The middle item of each three clashes with the other two. It outweighs either, but not both.
@@ -28,6 +29,14 @@ test "size bounds are on the whole group, and not on each three" {
   expect best.weight == 17 and best.members.size == 7
   expect best.members.count(item => item % 3 == 1) == 3
   expect heaviest_of_threes(5, each(Query { max_size: 4 }, Query { min_size: 11 })) is none
+}
+
+test "each department gives its heaviest item, or one of its pairs that tie" {
+  expect cliques.heaviest_group(triples(60), numbers(180).map(item => item % 3))?.members
+    == numbers(60).map(triple => 3 * triple + 2)
+
+  weights = numbers(160).map(item => [1, 100, 1, 100][item % 4])
+  expect cliques.heaviest_group(fours(40), weights)?.weight == 40 * 101
 }
 
 test "the heaviest group of thirty departments of ten is found" {

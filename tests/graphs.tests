@@ -22,3 +22,9 @@ pub fn all_compatible(count: Int) -> Graph { Graph.of(numbers(count), (_, _) => 
 // Each item clashes with just the other two of its triple. That gives 3^count maximal groups, which
 // is the most that so many items can have (Moon and Moser, 1965).
 pub fn triples(count: Int) -> Graph { Graph.of(numbers(3 * count), (a, b) => a / 3 != b / 3) }
+
+// Items in different fours are compatible. Each four offers two pairs: its first item with its
+// last, and its second with its third.
+pub fn fours(count: Int) -> Graph {
+  Graph.of(numbers(4 * count), (a, b) => a / 4 != b / 4 or a % 4 + b % 4 == 3)
+}

@@ -1,6 +1,6 @@
 import cliques { Graph, Problem, Query, WeightedGroup }
 import random
-import ./graphs { graph_of, kite, triples }
+import ./graphs { fours, graph_of, kite, triples }
 import ./model { World, numbers, weight_of }
 
 test "the heaviest group needn't be the largest" {
@@ -84,16 +84,23 @@ test "the heaviest group is one of the best in the full listing, and the same on
   }
 }
 
-test "the heaviest of 3^60 groups is found without visiting them all" {
-  weights = numbers(180).map(item => item % 3)
-  expect cliques.heaviest_group(triples(60), weights)?.members == numbers(60).map(n => 3 * n + 2)
+// Adds a last item that clashes with all the others. Without it they'd fall into small departments,
+// which are quick to search one at a time even if no node is ever skipped.
+fn tied_together(graph: Graph) -> Graph {
+  Graph.of(numbers(graph.item_count() + 1), (a, b) => graph.are_compatible(a, b))
 }
 
-// Each set of four items offers two pairs, 0 with 3 and 1 with 2, so there are 2^40 groups and they
-// all tie. Coloring the items as they come would put a heavy one in each color, for a bound that's
-// too loose to rule out any group. With the heaviest first, the bound is exact.
+test "the heaviest of 3^60 groups is found without visiting them all" {
+  weights = numbers(180).map(item => item % 3) + [1]
+  expect cliques.heaviest_group(tied_together(triples(60)), weights)
+    == WeightedGroup { members: numbers(60).map(triple => 3 * triple + 2), weight: 120 }
+}
+
+// The 2^40 groups of the fours all tie. Coloring the items as they come would put a heavy one in
+// each color, for a ceiling that's too loose to rule out any group. With the heaviest first, the
+// ceiling is exact.
 test "putting the heaviest items first rules out the rest of 2^40 groups that tie" {
-  graph = Graph.of(numbers(160), (a, b) => a / 4 != b / 4 or a % 4 + b % 4 == 3)
-  weights = numbers(160).map(item => [1, 100, 1, 100][item % 4])
-  expect cliques.heaviest_group(graph, weights)?.weight == 40 * 101
+  weights = numbers(160).map(item => [1, 100, 1, 100][item % 4]) + [1]
+  best = cliques.heaviest_group(tied_together(fours(40)), weights) else panic("there are groups")
+  expect best.members.size == 80 and best.weight == 4040
 }
