@@ -1,6 +1,6 @@
-// A question of real size, with the effort left out.
+// A question of real size.
 
-import cliques { Rules, Seats, Timetable }
+import cliques { Effort, Rules, Seats, Timetable }
 import ./graphs { graph_of }
 import ./model { World, draw, numbers }
 import ./timetable_model { Question }
@@ -26,9 +26,16 @@ fn college() -> College {
   College { world, class_sizes }
 }
 
-fn timetable_for(rules: Rules) -> Timetable {
+// With no effort given, the call leaves it out too.
+fn timetable_for(rules: Rules, effort: Effort? = none) -> Timetable {
   question = Question { world: college().world, rules }
-  timetable = cliques.timetable(graph_of(question.world), rules)
+  graph = graph_of(question.world)
+  timetable = if effort is some(given) {
+    cliques.timetable(graph, rules, given)
+  } else {
+    cliques.timetable(graph, rules)
+  }
+
   expect question.is_timetable(timetable.slots)
   timetable
 }
@@ -39,8 +46,15 @@ test "the college is drawn as intended" {
   expect class_sizes.sum() == 15_964 and class_sizes[..3] == [52, 53, 52]
 }
 
-test "with no limits, the college gets at most 25 slots" {
-  expect timetable_for(Rules {}).slots.size <= 25
+test "with no limits, a little effort shortens the college's timetable and raises its floor" {
+  (units, most_slots, least_floor) = each((0, 27, 6), (1_000_000, 23, 9))
+  timetable = timetable_for(Rules {}, Effort.up_to(units))
+  expect least_floor <= timetable.floor <= timetable.slots.size <= most_slots
+}
+
+test "with no limits and the effort left out, the college gets at most 21 slots" {
+  timetable = timetable_for(Rules {})
+  expect 10 <= timetable.floor <= timetable.slots.size <= 21
 }
 
 test "with six rooms, every slot is full" {
@@ -48,10 +62,10 @@ test "with six rooms, every slot is full" {
   expect timetable.slots.size == 50 and timetable.floor == 50
 }
 
-test "with twelve rooms and 600 seats, the college gets at most 30 slots" {
+test "with twelve rooms and 600 seats, the college gets the fewest slots possible" {
   seats = Seats { weights: college().class_sizes, limit: 600 }
   timetable = timetable_for(Rules { rooms: 12, seats })
-  expect 27 <= timetable.floor <= timetable.slots.size <= 30
+  expect timetable.slots.size == 27 and timetable.floor == 27
 }
 
 test "with no limit on effort, the search still stops at the floor" {

@@ -31,6 +31,14 @@ test "size bounds are on the whole group, and not on each three" {
   expect heaviest_of_threes(5, each(Query { max_size: 4 }, Query { min_size: 11 })) is none
 }
 
+test "required members count toward the size bounds, once each" {
+  expect heaviest_of_threes(5, Query { required: [0, 2, 0], ruled_out: [4], max_size: 7 })
+    == WeightedGroup { members: [0, 2, 3, 5, 7, 10, 13], weight: 17 }
+  expect heaviest_of_threes(5, Query { required: [1, 4], min_size: 8 })
+    == WeightedGroup { members: [1, 4, 6, 8, 9, 11, 12, 14], weight: 18 }
+  expect heaviest_of_threes(5, Query { required: [1, 4], min_size: 9 }) is none
+}
+
 test "each department gives its heaviest item, or one of its pairs that tie" {
   expect cliques.heaviest_group(triples(60), numbers(180).map(item => item % 3))?.members
     == numbers(60).map(triple => 3 * triple + 2)

@@ -55,6 +55,13 @@ test "the floor counts joined lists so large that a slot takes only a few" {
   }
 }
 
+// Counting the four pairs and the four single items as eight blocks would give a floor of only 4.
+test "the floor still counts heavy items one by one when some of them are joined" {
+  rules = Rules { seats: Seats { weights: [34; 12], limit: 100 }, together: lists_of(2, 4) }
+  timetable = cliques.timetable(all_compatible(12), rules, :up_to(0))
+  expect timetable.slots.size == 6 and timetable.floor == 6
+}
+
 // The lists weigh the same, but their members needn't.
 test "if nothing clashes and the joined lists are alike, the floor equals the slots" (seed: u64) {
   var rng = random.new(seed), weights = List<Int>()

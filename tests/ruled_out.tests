@@ -57,6 +57,20 @@ test "a group that has a ruled-out item is skipped, and never trimmed" {
   expect cliques.heaviest_group(all_compatible(3), [1; 3], Query { ruled_out: [0] }) is none
 }
 
+test "a smaller graph from the stored answers acts as if an item had never existed" {
+  var calls = 0
+  graph = Graph.of(["cat", "dog", "emu", "yak", "fox"], (a, b) => {
+    calls += 1
+    not a.bytes.any(letter => b.has(letter))
+  })
+
+  expect cliques.groups(graph, Query { ruled_out: [2] }).list() == []
+
+  without_emu = Graph.of([0, 1, 3, 4], (a, b) => graph.are_compatible(a, b))
+  expect cliques.groups(without_emu).list().sorted() == [[0, 1], [0, 3], [1, 2], [2, 3]]
+  expect calls == 10
+}
+
 test "a position that has no item is refused, even if there would be no groups" {
   position = each(-1, 5, Int.min_value(), Int.max_value())
   rest = each(Query {}, Query { required: [0, 3] }, Query { required: [3] }, Query { max_size: -1 })
