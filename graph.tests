@@ -1,13 +1,5 @@
 import random
-
-// The pairs of positions among `count` items, with the earlier one first, sorted.
-fn pairs_among(count: Size) -> List<(Int, Int)> {
-  List
-    .filled_by(count, a => List.filled_by(count - a - 1, gap => (a, a + 1 + gap)))
-    .flat_map(row => row)
-}
-
-fn positions(count: Size) -> List<Int> { List.filled_by(count, at => at) }
+import ./tests/helpers { all_pairs, numbers }
 
 test "each pair is tested once, with the earlier item first" {
   var asked = List<Text>()
@@ -25,14 +17,14 @@ test "each pair is tested once whatever the answers are, and the graph keeps tho
   count = each(0, 1, 2, 3, 9, 64, 65)
   percent = each(0, 50, 100)
   var rng = random.new(seed), asked = List<(Int, Int)>(), agreed = Set<(Int, Int)>()
-  graph = Graph.of(positions(count), (a, b) => {
+  graph = Graph.of(numbers(count), (a, b) => {
     asked.push((a, b))
     answer = rng.below(100) < percent
     if answer { agreed.add((a, b)) }
     answer
   })
 
-  expect asked.sorted() == pairs_among(count)
+  expect asked.sorted() == all_pairs(count).sorted()
   expect graph.item_count() == count
   for (a, b) in asked {
     expect graph.are_compatible(a, b) == agreed.has((a, b))
@@ -51,12 +43,12 @@ test "equal items are each tested" {
   expect calls == 6
 }
 
-test "the graph remembers each answer, both ways round" (numbers: List<u8>) {
-  graph = Graph.of(numbers, (a, b) => a % 3 != b % 3)
-  expect graph.item_count() == numbers.size
-  for a in 0..numbers.size {
-    for b in 0..numbers.size {
-      expect graph.are_compatible(a, b) == (numbers[a] % 3 != numbers[b] % 3)
+test "the graph remembers each answer, both ways round" (items: List<u8>) {
+  graph = Graph.of(items, (a, b) => a % 3 != b % 3)
+  expect graph.item_count() == items.size
+  for a in 0..items.size {
+    for b in 0..items.size {
+      expect graph.are_compatible(a, b) == (items[a] % 3 != items[b] % 3)
     }
   }
 }
@@ -83,7 +75,7 @@ test "no pair is asked about once the test has failed, whichever call that is" {
   failing_call = each(1..=10)
   earlier_answers = each(false, true)
   var calls = 0
-  expect Graph.of(positions(5), (_, _) => {
+  expect Graph.of(numbers(5), (_, _) => {
     calls += 1
     if calls >= failing_call { fail Unknown { number: calls } }
     earlier_answers

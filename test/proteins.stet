@@ -3,15 +3,10 @@
 import bitset { BitSet }
 import cliques { Graph, Query, WeightedGroup }
 import tasks { Limits }
-
-data Broken { promise: Text }
+import ../tests/helpers { draw, numbers }
+import ./checks { check }
 
 data Proteins { graph: Graph, weights: List<Int> }
-
-fn draw(edit x: Int, below: Int) -> Int {
-  x = 48_271 * x % 2_147_483_647
-  x % below
-}
 
 fn Proteins.drawn(count: Int, pair_draws: Int) -> Proteins {
   var x = 1, partners = List.filled(count, BitSet.new())
@@ -21,17 +16,12 @@ fn Proteins.drawn(count: Int, pair_draws: Int) -> Proteins {
     partners[max(a, b)].add(min(a, b))
   }
 
-  graph = Graph.of(List.filled_by(count, item => item), (a, b) => partners[b].has(a))
+  graph = Graph.of(numbers(count), (a, b) => partners[b].has(a))
   Proteins { graph, weights: List.filled_by(count, _ => draw(edit x, 1000)) }
 }
 
 fn Proteins.heaviest(self, query: Query) -> WeightedGroup? {
   cliques.heaviest_group(@graph, @weights, query)
-}
-
-fn check(promise: Str, is_kept: Bool) {
-  if not is_kept { fail Broken { promise } }
-  Console.print(promise)
 }
 
 fn check_each_heaviest(proteins: Proteins) {

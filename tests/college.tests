@@ -2,7 +2,8 @@
 
 import cliques { Effort, Rules, Seats, Timetable }
 import ./graphs { graph_of }
-import ./model { World, draw, numbers }
+import ./helpers { all_pairs, draw }
+import ./model { World }
 import ./timetable_model { Question }
 
 data College { world: World, class_sizes: List<Int> }
@@ -21,8 +22,7 @@ fn college() -> College {
     }
   }
 
-  pairs = numbers(300).flat_map(b => numbers(b).map(a => (a, b)))
-  world = World { size: 300, pairs: Set.of(pairs.filter(pair => not clashes.has(pair))) }
+  world = World { size: 300, pairs: Set.of(all_pairs(300).filter(pair => not clashes.has(pair))) }
   College { world, class_sizes }
 }
 

@@ -3,7 +3,8 @@
 import cliques { Graph, Query, WeightedGroup }
 import random
 import ./graphs { fours, triples }
-import ./model { World, draw, numbers, weight_of }
+import ./helpers { draw, numbers }
+import ./model { World, weight_of }
 
 // The middle item of each three clashes with the other two. It outweighs either, but not both.
 fn heaviest_of_threes(count: Int, query: Query) -> WeightedGroup? {

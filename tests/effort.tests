@@ -1,7 +1,8 @@
 import cliques { Graph, Rules, Seats, Timetable }
 import random
 import ./graphs { all_compatible, graph_of }
-import ./model { World, numbers }
+import ./helpers { numbers }
+import ./model { World }
 import ./timetable_model { Question }
 
 test "a ring of five needs three slots, though no three items all clash" {

@@ -3,7 +3,7 @@
 import cliques { Graph, Rules, Seats }
 import random
 import ./graphs { all_compatible, triples }
-import ./model { numbers }
+import ./helpers { numbers }
 
 fn floor_of(graph: Graph, rules: Rules = Rules {}) -> Int {
   cliques.timetable(graph, rules, :up_to(0)).floor

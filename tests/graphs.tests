@@ -1,7 +1,8 @@
 // The graphs that several test files use.
 
-import cliques { Graph }
-import ./model { World, numbers }
+import cliques { Graph, Seats }
+import ./helpers { numbers }
+import ./model { World }
 
 pub fn graph_of(world: World) -> Graph {
   Graph.of(world.items(), (a, b) => world.go_together(a, b))
@@ -16,6 +17,11 @@ pub fn kite() -> Graph {
 pub fn courses() -> Graph {
   graph_of(World { size: 5, pairs: Set.of([(0, 1), (0, 2), (1, 2), (1, 3), (2, 4)]) })
 }
+
+// How many students each of the demo's courses has.
+pub const course_sizes: List<Int> = [2, 1, 1, 4, 3]
+
+pub fn course_seats(limit: Int) -> Seats { Seats { weights: course_sizes, limit } }
 
 pub fn all_compatible(count: Int) -> Graph { Graph.of(numbers(count), (_, _) => true) }
 

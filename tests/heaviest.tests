@@ -1,7 +1,8 @@
 import cliques { Graph, Problem, Query, WeightedGroup }
 import random
 import ./graphs { fours, graph_of, kite, triples }
-import ./model { World, numbers, weight_of }
+import ./helpers { numbers }
+import ./model { World, weight_of }
 
 test "the heaviest group needn't be the largest" {
   expect cliques.heaviest_group(kite(), [1, 1, 1, 5, 4])

@@ -1,7 +1,8 @@
 import cliques { Graph, Query }
 import random
 import ./graphs { graph_of, kite, triples }
-import ./model { World, numbers }
+import ./helpers { numbers }
+import ./model { World }
 
 // A change to this order would be noticed by callers who only take the first few groups.
 expect cliques.groups(kite()).list() == [[0, 1, 2], [2, 3], [4]]

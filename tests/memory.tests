@@ -5,7 +5,7 @@ import cliques { Graph, Query }
 import random
 import tasks { Limits }
 import ./graphs { triples }
-import ./model { numbers }
+import ./helpers { numbers }
 
 // While a call runs, it may also use working space that grows in step with the items, and the 4 KB
 // that even a graph of one item takes.

@@ -3,6 +3,7 @@
 
 import cliques { Query }
 import random
+import ./helpers { all_pairs, numbers, subsets }
 
 // The items are the numbers below `size`, and `pairs` has those that go together, smaller first.
 pub data World { size: Int, pairs: Set<(Int, Int)> }
@@ -78,22 +79,6 @@ fn World.extensions(self, members: [Int], candidates: [Int], excluded: [Int]) ->
 
 fn World.partners(self, item: Int, others: [Int]) -> List<Int> {
   others.filter(other => @go_together(item, other))
-}
-
-pub fn numbers(count: Int) -> List<Int> { List.filled_by(count, i => i) }
-
-// The owner's own way to draw numbers, from an x that starts at 1.
-pub fn draw(edit x: Int, below: Int) -> Int {
-  x = 48_271 * x % 2_147_483_647
-  x % below
-}
-
-pub fn subsets(size: Int) -> List<List<Int>> {
-  List.filled_by(1 << size, bits => numbers(size).filter(item => (bits >> item) & 1 == 1))
-}
-
-fn all_pairs(size: Int) -> List<(Int, Int)> {
-  numbers(size).flat_map(later => numbers(later).map(earlier => (earlier, later)))
 }
 
 pub fn weight_of(group: [Int], weights: [Int]) -> i128 {

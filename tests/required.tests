@@ -1,7 +1,8 @@
 import cliques { Graph, Problem, Query }
 import random
 import ./graphs { graph_of, kite, triples }
-import ./model { World, numbers, subsets }
+import ./helpers { numbers, subsets }
+import ./model { World }
 
 fn groups_with(graph: Graph, required: List<Int>) -> List<List<Int>> {
   cliques.groups(graph, Query { required }).list()

@@ -1,14 +1,15 @@
 import cliques { Graph, Query, WeightedGroup }
 import random
-import ./graphs { all_compatible, courses, graph_of, triples }
-import ./model { World, numbers, subsets, weight_of }
+import ./graphs { all_compatible, course_sizes, courses, graph_of, triples }
+import ./helpers { numbers, subsets }
+import ./model { World, weight_of }
 
 fn course_groups(query: Query) -> List<List<Int>> {
   cliques.groups(courses(), query).list().sorted()
 }
 
 fn heaviest_courses(query: Query) -> WeightedGroup? {
-  cliques.heaviest_group(courses(), [2, 1, 1, 4, 3], query)
+  cliques.heaviest_group(courses(), course_sizes, query)
 }
 
 test "the groups that have a ruled-out item are left out" {
@@ -32,7 +33,7 @@ test "an item is ruled out of just one question, and no pair is tested again" {
 
   query = Query { ruled_out: [4, 3, 4] }
   expect cliques.groups(graph, query).list() == [[0, 1, 2]]
-  expect cliques.heaviest_group(graph, [2, 1, 1, 4, 3], query)?.weight == 4
+  expect cliques.heaviest_group(graph, course_sizes, query)?.weight == 4
   expect cliques.groups(graph).list() == [[0, 1, 2], [1, 3], [2, 4]]
   expect calls == 10
 }

@@ -1,10 +1,8 @@
 import cliques { NoTimetable, Problem, Rules, Seats, Timetable }
 import random
-import ./graphs { all_compatible, courses, graph_of }
+import ./graphs { all_compatible, course_seats, courses, graph_of }
 import ./model { World }
 import ./timetable_model { Question }
-
-fn course_seats(limit: Int) -> Seats { Seats { weights: [2, 1, 1, 4, 3], limit } }
 
 test "the demo's courses need three slots" {
   timetable = cliques.timetable(courses(), effort: :unlimited)

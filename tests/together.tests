@@ -1,5 +1,5 @@
 import cliques { NoTimetable, Problem, Rules, Seats, Timetable }
-import ./graphs { all_compatible, courses }
+import ./graphs { all_compatible, course_seats, courses }
 
 test "lists with an item in common are joined" {
   expect cliques.timetable(courses(), Rules { together: [[0, 1], [2, 1]] }, :unlimited)
@@ -47,7 +47,7 @@ test "a clash is named before a limit that an earlier list breaks" {
 }
 
 test "a heavy item is named with its whole list, and rooms before seats" {
-  rules = Rules { seats: Seats { weights: [2, 1, 1, 4, 3], limit: 3 }, together: [[3, 1]] }
+  rules = Rules { seats: course_seats(3), together: [[3, 1]] }
   expect cliques.timetable(courses(), rules) fails NoTimetable.too_heavy([1, 3], 3)
   expect cliques.timetable(courses(), Rules { ..rules, rooms: 1 }) fails NoTimetable.too_many(
     [1, 3],
