@@ -8,11 +8,13 @@ must not panic
 must terminate
 
 import ./definitions { is_missing, qualifies }
+import ./effort { default_effort }
 import ./graph
 import ./heaviest
 import ./planner
+import ./problem { check_weights }
 import ./puzzle { Puzzle }
-import ./query { check_weights }
+import ./query
 import ./rules
 import ./search
 import ./timetable_lemmas { reason_rules_out }
@@ -20,10 +22,10 @@ import ./timetable_terms {
   is_floor, is_high_enough, is_in_order, is_timetable, is_true_problem, is_true_reason, makes_sense,
 }
 
-pub type Effort = planner.Effort
+pub type Effort = effort.Effort
 pub type Graph = graph.Graph
 pub type NoTimetable = rules.NoTimetable
-pub type Problem = query.Problem
+pub type Problem = problem.Problem
 pub type Query = query.Query
 pub type Rules = rules.Rules
 pub type Search = search.Search
@@ -87,7 +89,7 @@ pub fn heaviest_group(graph: Graph, weights: [Int], query: Query = Query {}) -> 
 pub fn timetable(
   graph: Graph,
   rules: Rules = Rules {},
-  effort: Effort = :up_to(planner.default_effort),
+  effort: Effort = :up_to(default_effort),
 ) -> Timetable fails Problem | NoTimetable uses nothing {
   claim if succeeds {
     is_timetable(graph, rules, result.slots) and is_in_order(result.slots)

@@ -2,9 +2,9 @@
 
 import ./attempt { Attempt }
 import ./draft { Draft }
+import ./effort { Effort }
 import ./floors { quick_floor }
 import ./puzzle { Puzzle }
-import ./query { Problem }
 import ./repair { Repair }
 import ./timetable_terms { is_floor, is_high_enough, is_in_order, is_timetable }
 
@@ -13,16 +13,6 @@ pub data Timetable {
   slots: List<List<Int>>,
   // No timetable has fewer slots than this.
   floor: Int,
-}
-
-// How much work to spend on finding fewer slots. A unit is about one comparison of an item with a
-// slot.
-pub type Effort = up_to(Int) | unlimited
-
-pub const default_effort = 50_000_000
-
-internal fn Effort.check(self) fails Problem {
-  if self is :up_to(units) and units < 0 { fail :negative_effort(units) }
 }
 
 // What a step costs besides its comparisons, mostly for allocating.

@@ -1,6 +1,6 @@
 // What a caller can ask of a timetable, and why there may be none.
 
-import ./query { Problem, check_positions, check_weights }
+import ./problem { Problem, check_positions, check_weights }
 
 // Says what a slot may hold. By default, that's any items that go together.
 pub data Rules {

@@ -1,9 +1,9 @@
 // The terms that the claims about timetables are written in. None of this is compiled.
 
 import ./definitions { is_clique, weight_of }
+import ./effort { Effort }
 import ./graph { Graph }
-import ./planner { Effort }
-import ./query { Problem }
+import ./problem { Problem }
 import ./rules { NoTimetable, Rules }
 
 // The slots and their items can be in any order.
