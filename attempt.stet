@@ -1,10 +1,10 @@
 // Looks for a timetable within some number of slots by trying every way, so that if it finds none,
 // there is none. It works depth first, and always places the block that has the fewest choices.
 
-import ./definitions { is_in }
 import ./draft { Draft, next_step_is_open }
+import ./proofs/group_terms { is_in }
+import ./proofs/timetable_terms { is_floor, is_timetable }
 import ./puzzle { Puzzle }
-import ./timetable_terms { is_floor, is_timetable }
 
 // A placement that's still to try.
 type Branch { draft: Frozen<Draft>, block: Size, slot: Size }

@@ -7,20 +7,20 @@ pub module
 must not panic
 must terminate
 
-import ./definitions { is_missing, qualifies }
 import ./effort { default_effort }
 import ./graph
 import ./heaviest
 import ./planner
 import ./problem { check_weights }
+import ./proofs/group_terms { is_missing, qualifies }
+import ./proofs/timetable_lemmas { reason_rules_out }
+import ./proofs/timetable_terms {
+  is_floor, is_high_enough, is_in_order, is_timetable, is_true_problem, is_true_reason, makes_sense,
+}
 import ./puzzle { Puzzle }
 import ./query
 import ./rules
 import ./search
-import ./timetable_lemmas { reason_rules_out }
-import ./timetable_terms {
-  is_floor, is_high_enough, is_in_order, is_timetable, is_true_problem, is_true_reason, makes_sense,
-}
 
 pub type Effort = effort.Effort
 pub type Graph = graph.Graph

@@ -1,9 +1,9 @@
 // Bounds what a group can gain from a set of candidates, without searching them.
 
 import bitset { BitSet }
-import ./definitions { are_items, count_in, is_clique, is_in, weight_of, weight_within }
 import ./graph { Graph }
-import ./lemmas
+import ./proofs/group_lemmas { count_falls }
+import ./proofs/group_terms { are_items, count_in, is_clique, is_in, weight_of, weight_within }
 
 // No compatible choice among these items weighs more than the result. They're greedily sorted into
 // colors, within which every pair clashes, so a group has at most the heaviest of each color. With
@@ -35,7 +35,7 @@ pub fn weight_bound(graph: Graph, items: BitSet, given: [Int]?) -> i128 {
 
     spec before = uncolored
     bound += remove_color(graph, edit uncolored, first, given)
-    proof lemmas.count_falls(graph, before, uncolored, first)
+    proof count_falls(graph, before, uncolored, first)
   }
 
   bound

@@ -2,10 +2,10 @@
 
 import bitset { BitSet }
 import ./bundle { Bundle, adding_keeps_rules, slot_mates_admit }
-import ./definitions { is_in }
+import ./proofs/group_terms { is_in }
+import ./proofs/timetable_lemmas { sorting_keeps_slot }
+import ./proofs/timetable_terms { is_ascending, is_in_order, is_slot, is_timetable }
 import ./puzzle { Puzzle, block_has_home, block_is_whole }
-import ./timetable_lemmas { sorting_keeps_slot }
-import ./timetable_terms { is_ascending, is_in_order, is_slot, is_timetable }
 
 // The slots are frozen so that a copy of the draft shares those that it doesn't change.
 pub type Draft { pub readonly slots: List<Frozen<Bundle>>, pub readonly waiting: BitSet }

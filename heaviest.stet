@@ -3,15 +3,17 @@
 
 import bitset { BitSet }
 import ./coloring
-import ./definitions {
-  are_items, can_join, group_weight, is_choice, is_clique, is_in, qualifies, same_members,
-  weight_of,
-}
 import ./graph { Graph }
-import ./lemmas
 import ./node { Node, choice_completes_group, group_has_choice, weight_of_covered }
 import ./order { Order }
 import ./parts { is_in_any, share_is_choice, stands_apart }
+import ./proofs/group_lemmas {
+  cliques_join, order_is_irrelevant, renumbering_keeps_groups, same_weights, sum_of_part,
+}
+import ./proofs/group_terms {
+  are_items, can_join, group_weight, is_choice, is_clique, is_in, qualifies, same_members,
+  weight_of,
+}
 import ./query { Query }
 import ./ruling_out { lost_items }
 import ./search { Search }
@@ -77,7 +79,7 @@ pub fn find(graph: Graph, weights: [Int], query: Query) -> WeightedGroup? {
   members.extend(choice)
   spec unsorted = members
   members.sort()
-  proof lemmas.order_is_irrelevant(graph, members, unsorted)
+  proof order_is_irrelevant(graph, members, unsorted)
   prove qualifies(graph, query, members)
   prove group_weight(members, weights)
     == group_weight(root.members, weights) + group_weight(choice, weights)
@@ -139,7 +141,7 @@ fn heaviest_by_parts(graph: Graph, weights: [Int], items: BitSet, allowed: BitSe
     }
 
     share = try heaviest_choice(graph, weights, part, allowed, 0, Int.max_value())
-    proof lemmas.cliques_join(graph, best, share)
+    proof cliques_join(graph, best, share)
     best += share
   }
 
@@ -196,16 +198,16 @@ fn heaviest_choice(
     }
   } by {
     spec ranked = choice.map(item => Int(order.ranks.get(item) else 0))
-    lemmas.renumbering_keeps_groups(graph, ranked_graph, order, allowed, choice, ranked)
-    lemmas.same_weights(choice, weights, ranked, ranked_weights)
+    renumbering_keeps_groups(graph, ranked_graph, order, allowed, choice, ranked)
+    same_weights(choice, weights, ranked, ranked_weights)
     prove every rank in ranked { not ruled_out.has(rank) }
     prove qualifies(ranked_graph, ranked_query, ranked)
   }
 
   best = try ranked_best
   members = best.members.map(rank => Int(order.items[rank]))
-  proof lemmas.renumbering_keeps_groups(graph, ranked_graph, order, allowed, members, best.members)
-  proof lemmas.same_weights(best.members, ranked_weights, members, weights)
+  proof renumbering_keeps_groups(graph, ranked_graph, order, allowed, members, best.members)
+  proof same_weights(best.members, ranked_weights, members, weights)
   members
 }
 
@@ -239,7 +241,7 @@ fn branch_and_bound(graph: Graph, weights: [Int], query: Query) -> WeightedGroup
           group_weight(group, weights) == weight
         }
       } by {
-        lemmas.sum_of_part(group, members, item => weight_of(weights, item))
+        sum_of_part(group, members, item => weight_of(weights, item))
       }
 
       // The ceiling has already ruled out a lighter group, but only speed should depend on that.

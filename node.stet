@@ -3,12 +3,12 @@
 
 import bitset { BitSet }
 import ./coloring
-import ./definitions {
+import ./graph { Graph }
+import ./proofs/group_lemmas { count_falls, sum_of_part }
+import ./proofs/group_terms {
   avoids, can_join, count_in, group_weight, includes, is_choice, is_clique, is_in, is_maximal,
   weight_of, weight_within,
 }
-import ./graph { Graph }
-import ./lemmas
 
 // The textbooks call these three sets R, P and X.
 pub type Node {
@@ -192,7 +192,7 @@ pub proof fn weight_of_covered(graph: Graph, node: Node, group: [Int], weights: 
   claim group_weight(group, weights)
     == group_weight(node.members, weights) + weight_within(group, node.candidates, weights)
 
-  lemmas.sum_of_part(group, node.members, item => weight_of(weights, item))
+  sum_of_part(group, node.members, item => weight_of(weights, item))
   prove every item in group { node.members.has(item) != is_in(node.candidates, item) }
 }
 
@@ -221,7 +221,7 @@ pub proof fn group_has_choice(
   filter_is(group, item => is_in(node.candidates, item))
   filter_sum(group, item => is_in(node.candidates, item), item => weight_of(weights, item))
   weight_of_covered(graph, node, group, weights)
-  lemmas.sum_of_part(group, node.members, _ => 1)
+  sum_of_part(group, node.members, _ => 1)
   prove every item in group { node.members.has(item) != is_in(node.candidates, item) }
   pigeonhole_in_range(group, item => item, 0, graph.item_count())
   prove every item in 0..graph.item_count() {
@@ -261,5 +261,5 @@ pub proof fn work_halves(graph: Graph, whole: Node, part: Node, lost: Size) {
 
   claim 2 * part.work(graph) < whole.work(graph)
 
-  lemmas.count_falls(graph, whole.candidates, part.candidates, lost)
+  count_falls(graph, whole.candidates, part.candidates, lost)
 }

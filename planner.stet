@@ -4,9 +4,9 @@ import ./attempt { Attempt }
 import ./draft { Draft }
 import ./effort { Effort }
 import ./floors { quick_floor }
+import ./proofs/timetable_terms { is_floor, is_high_enough, is_in_order, is_timetable }
 import ./puzzle { Puzzle }
 import ./repair { Repair }
-import ./timetable_terms { is_floor, is_high_enough, is_in_order, is_timetable }
 
 pub data Timetable {
   // Each slot's positions in ascending order, with the slots in order of their first.

@@ -2,10 +2,10 @@
 // import it.
 
 import ./cliques { Effort, Graph, Query, Rules, Timetable, WeightedGroup }
-import ./definitions { group_weight, is_maximal, qualifies, same_members }
 import ./graph as graph_module
-import ./lemmas { same_when_ascending }
-import ./timetable_terms { is_slot, makes_sense }
+import ./proofs/group_lemmas { same_when_ascending }
+import ./proofs/group_terms { group_weight, is_maximal, qualifies, same_members }
+import ./proofs/timetable_terms { is_slot, makes_sense }
 
 pub data NoAnswerFor { a: Int, b: Int }
 

@@ -2,10 +2,10 @@
 // walk can stop after any group, and a large group can't overflow the stack.
 
 import bitset { BitSet }
-import ./definitions { includes, is_maximal, qualifies, same_members }
 import ./graph { Graph }
-import ./lemmas
 import ./node { Node, work_halves }
+import ./proofs/group_lemmas { order_is_irrelevant }
+import ./proofs/group_terms { includes, is_maximal, qualifies, same_members }
 import ./query { Query }
 
 // A node on the path, with the branches that are still to try. Those are none until the node's
@@ -108,7 +108,7 @@ internal fn Search.step(edit self) -> List<Int>? {
     pivot = node.pivot(@graph) else {
       spec leaf = node
       found = node.members.sorted()
-      proof lemmas.order_is_irrelevant(@graph, found, leaf.members)
+      proof order_is_irrelevant(@graph, found, leaf.members)
       prove every group: List<Int> { leaf.covers(group) == same_members(found, group) }
       return found
     }

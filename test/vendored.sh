@@ -9,8 +9,9 @@ trap 'rm -rf "$work"' EXIT
 stet new "$work/caller" tool empty
 cd "$work/caller"
 
-mkdir cliques
+mkdir cliques cliques/proofs
 cp "$package"/*.stet cliques
+cp "$package"/proofs/*.stet cliques/proofs
 rm cliques/package.stet cliques/proved.stet
 echo 'folder cliques restricted' >> package.stet
 

@@ -1,8 +1,8 @@
-// The terms that the claims are written in. None of this is compiled.
+// The terms that the claims about groups are written in. None of this is compiled.
 
 import bitset { BitSet }
-import ./graph { Graph }
-import ./query { Query }
+import ../graph { Graph }
+import ../query { Query }
 
 // The group lists items in any order, with none twice, and every pair of them is compatible.
 pub spec fn is_clique(graph: Graph, group: [Int]) -> Bool {

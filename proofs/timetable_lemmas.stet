@@ -1,9 +1,9 @@
 // Facts about timetables that several proofs use. None of this is compiled.
 
-import ./definitions { includes }
-import ./graph { Graph }
-import ./lemmas { sum_of_part }
-import ./rules { NoTimetable, Rules, Seats }
+import ../graph { Graph }
+import ../rules { NoTimetable, Rules, Seats }
+import ./group_lemmas { sum_of_part }
+import ./group_terms { includes }
 import ./timetable_terms {
   home, is_ascending, is_slot, is_timetable, is_true_reason, item_weight, keeps_together,
   makes_sense, must_share, slot_weight, weight_limit,

@@ -1,8 +1,8 @@
 // Why a slot takes only a few large blocks. None of this is compiled.
 
-import ./definitions { includes, is_clique }
-import ./lemmas { sum_of_part }
-import ./puzzle { Puzzle, block_has_home }
+import ../puzzle { Puzzle, block_has_home }
+import ./group_lemmas { sum_of_part }
+import ./group_terms { includes, is_clique }
 import ./timetable_terms { is_timetable }
 
 // However large an amount is, the slots can take all of those that are at least as large.

@@ -1,10 +1,10 @@
 // The terms that the claims about timetables are written in. None of this is compiled.
 
-import ./definitions { is_clique, weight_of }
-import ./effort { Effort }
-import ./graph { Graph }
-import ./problem { Problem }
-import ./rules { NoTimetable, Rules }
+import ../effort { Effort }
+import ../graph { Graph }
+import ../problem { Problem }
+import ../rules { NoTimetable, Rules }
+import ./group_terms { is_clique, weight_of }
 
 // The slots and their items can be in any order.
 pub spec fn is_timetable(graph: Graph, rules: Rules, slots: [List<Int>]) -> Bool {

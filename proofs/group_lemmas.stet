@@ -1,12 +1,12 @@
 // Facts about groups that several proofs use. None of this is compiled.
 
 import bitset { BitSet }
-import ./definitions {
+import ../graph { Graph }
+import ../order { Order }
+import ./group_terms {
   are_items, can_join, count_in, is_choice, is_clique, group_weight, includes, is_in, is_maximal,
   same_members, weight_of,
 }
-import ./graph { Graph }
-import ./order { Order }
 
 // Adding up the items of `part` as they're met in `whole` gives the same sum.
 pub proof fn sum_of_part(whole: [Int], part: [Int], f: fn(Int) -> Int) {
