@@ -7,20 +7,20 @@ pub module
 must not panic
 must terminate
 
-import ./effort { default_effort }
 import ./graph
-import ./heaviest
-import ./planner
+import ./groups/heaviest/heaviest
+import ./groups/query { check_query }
+import ./groups/search { start_search }
 import ./problem { check_weights }
 import ./proofs/group_terms { is_missing, qualifies }
 import ./proofs/timetable_lemmas { reason_rules_out }
 import ./proofs/timetable_terms {
   is_floor, is_high_enough, is_in_order, is_timetable, is_true_problem, is_true_reason, makes_sense,
 }
-import ./puzzle { Puzzle }
-import ./query
-import ./rules
-import ./search
+import ./timetable/effort { check_effort, default_effort }
+import ./timetable/planner
+import ./timetable/puzzle { Puzzle }
+import ./timetable/rules { check_rules }
 
 pub type Effort = effort.Effort
 pub type Graph = graph.Graph
@@ -50,8 +50,8 @@ pub fn groups(graph: Graph, query: Query = Query {}) -> Search fails Problem use
     }
   }
 
-  query.check(graph.item_count())
-  Search.new(graph, query)
+  check_query(query, graph.item_count())
+  start_search(graph, query)
 }
 
 // Returns the heaviest group that `groups` would list, or none if it would list none. Of several
@@ -79,7 +79,7 @@ pub fn heaviest_group(graph: Graph, weights: [Int], query: Query = Query {}) -> 
   claim if succeeds { heaviest.is_heaviest(graph, weights, query, result) }
 
   check_weights(weights, graph.item_count())
-  query.check(graph.item_count())
+  check_query(query, graph.item_count())
   heaviest.find(graph, weights, query)
 }
 
@@ -110,7 +110,7 @@ pub fn timetable(
     if fails NoTimetable(reason) { reason_rules_out(graph, rules, reason) }
   }
 
-  rules.check(graph.item_count())
-  effort.check()
+  check_rules(rules, graph.item_count())
+  check_effort(effort)
   planner.plan(Puzzle.new(graph, rules), effort)
 }

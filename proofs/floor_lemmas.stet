@@ -1,6 +1,6 @@
 // Why a slot takes only a few large blocks. None of this is compiled.
 
-import ../puzzle { Puzzle, block_has_home }
+import ../timetable/puzzle { Puzzle, block_has_home }
 import ./group_lemmas { sum_of_part }
 import ./group_terms { includes, is_clique }
 import ./timetable_terms { is_timetable }

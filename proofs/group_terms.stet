@@ -2,7 +2,7 @@
 
 import bitset { BitSet }
 import ../graph { Graph }
-import ../query { Query }
+import ../groups/query { Query }
 
 // The group lists items in any order, with none twice, and every pair of them is compatible.
 pub spec fn is_clique(graph: Graph, group: [Int]) -> Bool {

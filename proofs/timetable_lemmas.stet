@@ -1,7 +1,7 @@
 // Facts about timetables that several proofs use. None of this is compiled.
 
 import ../graph { Graph }
-import ../rules { NoTimetable, Rules, Seats }
+import ../timetable/rules { NoTimetable, Rules, Seats }
 import ./group_lemmas { sum_of_part }
 import ./group_terms { includes }
 import ./timetable_terms {

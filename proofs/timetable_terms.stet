@@ -1,9 +1,9 @@
 // The terms that the claims about timetables are written in. None of this is compiled.
 
-import ../effort { Effort }
 import ../graph { Graph }
 import ../problem { Problem }
-import ../rules { NoTimetable, Rules }
+import ../timetable/effort { Effort }
+import ../timetable/rules { NoTimetable, Rules }
 import ./group_terms { is_clique, weight_of }
 
 // The slots and their items can be in any order.

@@ -9,9 +9,10 @@ trap 'rm -rf "$work"' EXIT
 stet new "$work/caller" tool empty
 cd "$work/caller"
 
-mkdir cliques cliques/proofs
-cp "$package"/*.stet cliques
-cp "$package"/proofs/*.stet cliques/proofs
+for folder in . groups groups/heaviest timetable proofs; do
+  mkdir -p "cliques/$folder"
+  cp "$package/$folder"/*.stet "cliques/$folder"
+done
 rm cliques/package.stet cliques/proved.stet
 echo 'folder cliques restricted' >> package.stet
 

@@ -1,6 +1,6 @@
 // How hard a caller wants the search for a timetable to try.
 
-import ./problem { Problem }
+import ../problem { Problem }
 
 // How much work to spend on finding fewer slots. A unit is about one comparison of an item with a
 // slot.
@@ -8,6 +8,6 @@ pub type Effort = up_to(Int) | unlimited
 
 pub const default_effort = 50_000_000
 
-internal fn Effort.check(self) fails Problem {
-  if self is :up_to(units) and units < 0 { fail :negative_effort(units) }
+pub fn check_effort(effort: Effort) fails Problem {
+  if effort is :up_to(units) and units < 0 { fail :negative_effort(units) }
 }

@@ -1,6 +1,6 @@
 // What a caller can ask of a timetable, and why there may be none.
 
-import ./problem { Problem, check_positions, check_weights }
+import ../problem { Problem, check_positions, check_weights }
 
 // Says what a slot may hold. By default, that's any items that go together.
 pub data Rules {
@@ -16,11 +16,11 @@ pub data Rules {
 pub data Seats { weights: List<Int>, limit: Int }
 
 // Refuses rules that make no sense for this many items.
-internal fn Rules.check(self, item_count: Size) fails Problem {
-  if @seats is some(seats) { check_weights(seats.weights, item_count) }
-  for list in @together { check_positions(list, item_count) }
-  if @rooms < 1 { fail :too_few_rooms(@rooms) }
-  if @max_weight() < 0 { fail :negative_weight_limit(@max_weight()) }
+pub fn check_rules(rules: Rules, item_count: Size) fails Problem {
+  if rules.seats is some(seats) { check_weights(seats.weights, item_count) }
+  for list in rules.together { check_positions(list, item_count) }
+  if rules.rooms < 1 { fail :too_few_rooms(rules.rooms) }
+  if rules.max_weight() < 0 { fail :negative_weight_limit(rules.max_weight()) }
 }
 
 // Without seats, items weigh nothing, and so do slots.

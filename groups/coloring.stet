@@ -1,9 +1,9 @@
 // Bounds what a group can gain from a set of candidates, without searching them.
 
 import bitset { BitSet }
-import ./graph { Graph }
-import ./proofs/group_lemmas { count_falls }
-import ./proofs/group_terms { are_items, count_in, is_clique, is_in, weight_of, weight_within }
+import ../graph { Graph }
+import ../proofs/group_lemmas { count_falls }
+import ../proofs/group_terms { are_items, count_in, is_clique, is_in, weight_of, weight_within }
 
 // No compatible choice among these items weighs more than the result. They're greedily sorted into
 // colors, within which every pair clashes, so a group has at most the heaviest of each color. With

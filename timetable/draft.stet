@@ -1,10 +1,10 @@
 // A timetable in the making. Its slots always keep the rules, but some blocks may still be waiting.
 
 import bitset { BitSet }
+import ../proofs/group_terms { is_in }
+import ../proofs/timetable_lemmas { sorting_keeps_slot }
+import ../proofs/timetable_terms { is_ascending, is_in_order, is_slot, is_timetable }
 import ./bundle { Bundle, adding_keeps_rules, slot_mates_admit }
-import ./proofs/group_terms { is_in }
-import ./proofs/timetable_lemmas { sorting_keeps_slot }
-import ./proofs/timetable_terms { is_ascending, is_in_order, is_slot, is_timetable }
 import ./puzzle { Puzzle, block_has_home, block_is_whole }
 
 // The slots are frozen so that a copy of the draft shares those that it doesn't change.

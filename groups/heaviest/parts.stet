@@ -2,9 +2,9 @@
 // maximal choice from each part, so the parts can be searched one at a time.
 
 import bitset { BitSet }
-import ./graph { Graph }
-import ./proofs/group_lemmas { count_falls }
-import ./proofs/group_terms { are_items, can_join, count_in, is_choice, is_in }
+import ../../graph { Graph }
+import ../../proofs/group_lemmas { count_falls }
+import ../../proofs/group_terms { are_items, can_join, count_in, is_choice, is_in }
 
 // The part is some of the items, and goes with all the others.
 pub spec fn stands_apart(graph: Graph, part: BitSet, items: BitSet) -> Bool {

@@ -1,6 +1,6 @@
 // What a caller can ask about groups.
 
-import ./problem { Problem, check_positions }
+import ../problem { Problem, check_positions }
 
 // Says which maximal groups qualify. By default, they all do.
 pub data Query {
@@ -16,7 +16,7 @@ pub data Query {
 }
 
 // Refuses a query that names an item beyond the first `item_count`.
-internal fn Query.check(self, item_count: Size) fails Problem {
-  check_positions(@required, item_count)
-  check_positions(@ruled_out, item_count)
+pub fn check_query(query: Query, item_count: Size) fails Problem {
+  check_positions(query.required, item_count)
+  check_positions(query.ruled_out, item_count)
 }

@@ -1,9 +1,9 @@
 // Looks for a timetable within some number of slots by trying every way, so that if it finds none,
 // there is none. It works depth first, and always places the block that has the fewest choices.
 
+import ../proofs/group_terms { is_in }
+import ../proofs/timetable_terms { is_floor, is_timetable }
 import ./draft { Draft, next_step_is_open }
-import ./proofs/group_terms { is_in }
-import ./proofs/timetable_terms { is_floor, is_timetable }
 import ./puzzle { Puzzle }
 
 // A placement that's still to try.

@@ -2,21 +2,21 @@
 // node that can't beat the best group so far. Parts that no clash joins are searched one by one.
 
 import bitset { BitSet }
-import ./coloring
-import ./graph { Graph }
-import ./node { Node, choice_completes_group, group_has_choice, weight_of_covered }
-import ./order { Order }
-import ./parts { is_in_any, share_is_choice, stands_apart }
-import ./proofs/group_lemmas {
+import ../../graph { Graph }
+import ../../order { Order }
+import ../../proofs/group_lemmas {
   cliques_join, order_is_irrelevant, renumbering_keeps_groups, same_weights, sum_of_part,
 }
-import ./proofs/group_terms {
+import ../../proofs/group_terms {
   are_items, can_join, group_weight, is_choice, is_clique, is_in, qualifies, same_members,
   weight_of,
 }
-import ./query { Query }
-import ./ruling_out { lost_items }
-import ./search { Search }
+import ../coloring
+import ../node { Node, choice_completes_group, group_has_choice, weight_of_covered }
+import ../query { Query }
+import ../search { start_search }
+import ./lost_items { lost_items }
+import ./parts { is_in_any, share_is_choice, stands_apart }
 
 // The weight is an i128 so that no sum of Ints can overflow it.
 pub data WeightedGroup { members: List<Int>, weight: i128 }
@@ -218,7 +218,7 @@ fn branch_and_bound(graph: Graph, weights: [Int], query: Query) -> WeightedGroup
   proved require every item in 1..weights.size { weights[item - 1] >= weights[item] }
   claim is_heaviest(graph, weights, query, result)
 
-  var search = Search.new(graph, query), best: WeightedGroup? = none
+  var search = start_search(graph, query), best: WeightedGroup? = none
   while not search.is_finished() {
     decreases search.work_left()
 

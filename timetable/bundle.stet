@@ -1,10 +1,10 @@
 // Some items that may share a slot. A slot is a bundle, and so is what's put into one.
 
 import bitset { BitSet }
-import ./graph { Graph }
-import ./proofs/group_terms { can_join, includes, is_clique }
-import ./proofs/timetable_lemmas { part_fits }
-import ./proofs/timetable_terms {
+import ../graph { Graph }
+import ../proofs/group_terms { can_join, includes, is_clique }
+import ../proofs/timetable_lemmas { part_fits }
+import ../proofs/timetable_terms {
   home, is_slot, keeps_together, makes_sense, slot_weight, weight_limit,
 }
 import ./rules { NoTimetable, Rules }

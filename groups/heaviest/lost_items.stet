@@ -1,8 +1,8 @@
 // Finds the items that are as good as ruled out, once some others are.
 
 import bitset { BitSet }
-import ./graph { Graph }
-import ./proofs/group_terms { are_items, avoids, is_maximal }
+import ../../graph { Graph }
+import ../../proofs/group_terms { are_items, avoids, is_maximal }
 
 // The ruled-out items, and others that they leave in no group. As candidates, those would keep the
 // heaviest search's ceilings above the weight of any group, so that nothing was skipped.

@@ -1,10 +1,10 @@
 // Makes a timetable by first fit, and then closes the gap between it and the floor from both sides.
 
+import ../proofs/timetable_terms { is_floor, is_high_enough, is_in_order, is_timetable }
 import ./attempt { Attempt }
 import ./draft { Draft }
 import ./effort { Effort }
 import ./floors { quick_floor }
-import ./proofs/timetable_terms { is_floor, is_high_enough, is_in_order, is_timetable }
 import ./puzzle { Puzzle }
 import ./repair { Repair }
 

@@ -2,13 +2,13 @@
 // members, and otherwise only its candidates.
 
 import bitset { BitSet }
-import ./coloring
-import ./graph { Graph }
-import ./proofs/group_lemmas { count_falls, sum_of_part }
-import ./proofs/group_terms {
+import ../graph { Graph }
+import ../proofs/group_lemmas { count_falls, sum_of_part }
+import ../proofs/group_terms {
   avoids, can_join, count_in, group_weight, includes, is_choice, is_clique, is_in, is_maximal,
   weight_of, weight_within,
 }
+import ./coloring
 
 // The textbooks call these three sets R, P and X.
 pub type Node {

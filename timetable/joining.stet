@@ -1,6 +1,6 @@
 // Joins the lists of items that must share a slot, wherever they have an item in common.
 
-import ./proofs/timetable_terms { are_positions, is_ascending, is_joined_list, must_share }
+import ../proofs/timetable_terms { are_positions, is_ascending, is_joined_list, must_share }
 
 // Each item is in one of the joined lists, by itself if it needn't share with any other.
 pub type Joining { pub readonly lists: List<List<Int>>, pub readonly list_of: List<Size> }

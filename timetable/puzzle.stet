@@ -1,14 +1,14 @@
 // A question that has a timetable, in the form that the searches work on.
 
-import ./bundle { Bundle }
-import ./graph { Graph }
-import ./joining { Joining }
-import ./proofs/group_terms { is_clique }
-import ./proofs/timetable_lemmas { has_home, shares_slot }
-import ./proofs/timetable_terms {
+import ../graph { Graph }
+import ../proofs/group_terms { is_clique }
+import ../proofs/timetable_lemmas { has_home, shares_slot }
+import ../proofs/timetable_terms {
   home, is_ascending, is_forced_clash, is_timetable, is_true_reason, keeps_together, makes_sense,
   must_share,
 }
+import ./bundle { Bundle }
+import ./joining { Joining }
 import ./rules { NoTimetable, Rules }
 
 // A block is a joined list or a single item. It's placed as a whole, and fits in a slot by itself.

@@ -2,10 +2,10 @@
 // walk can stop after any group, and a large group can't overflow the stack.
 
 import bitset { BitSet }
-import ./graph { Graph }
+import ../graph { Graph }
+import ../proofs/group_lemmas { order_is_irrelevant }
+import ../proofs/group_terms { includes, is_maximal, qualifies, same_members }
 import ./node { Node, work_halves }
-import ./proofs/group_lemmas { order_is_irrelevant }
-import ./proofs/group_terms { includes, is_maximal, qualifies, same_members }
 import ./query { Query }
 
 // A node on the path, with the branches that are still to try. Those are none until the node's
@@ -35,7 +35,8 @@ pub spec fn Search.work_left(self) -> Int {
   @path.sum(frame => frame.node.work(@graph))
 }
 
-internal fn Search.new(graph: Graph, query: Query) -> Search {
+// This isn't a method, since the package's users can call each `pub` method of a Search.
+pub fn start_search(graph: Graph, query: Query) -> Search {
   claim identical(result.graph, graph) and result.query == query
   claim every group: List<Int> {
     if qualifies(graph, query, group) { result.times_left(group) == 1 }

@@ -1,12 +1,12 @@
 // Bounds the number of slots that any timetable needs, without searching.
 
 import bitset { BitSet }
-import ./bundle { slot_mates_admit }
-import ./proofs/floor_lemmas { blocks_have_room, few_fit, has_room }
-import ./proofs/timetable_lemmas { clash_needs_two, few_heavy_items_fit, part_fits, shared_out }
-import ./proofs/timetable_terms {
+import ../proofs/floor_lemmas { blocks_have_room, few_fit, has_room }
+import ../proofs/timetable_lemmas { clash_needs_two, few_heavy_items_fit, part_fits, shared_out }
+import ../proofs/timetable_terms {
   any_pair_clashes, is_floor, is_high_enough, is_timetable, item_weight, slot_weight, weight_limit,
 }
+import ./bundle { slot_mates_admit }
 import ./puzzle { Puzzle, block_has_home }
 
 // `order` has the blocks, and the bound is best if the hardest to place come first.
