@@ -182,7 +182,7 @@ These times are for random graphs, on one core.
 ## What's proved
 
 The claims are in cliques.stet, graph.stet and proved.stet, and their terms are in
-groups/heaviest/heaviest.stet, proofs/group_terms.stet and proofs/timetable_terms.stet. These hold for every graph and query.
+proofs/group_terms.stet and proofs/timetable_terms.stet. These hold for every graph and query.
 
 - In each listed group, every pair is compatible and no other item could join. The group has all the
   required members and no ruled-out item, is within the size bounds, and is in ascending order.

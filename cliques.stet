@@ -11,8 +11,9 @@ import ./graph
 import ./groups/heaviest/heaviest
 import ./groups/query { check_query }
 import ./groups/search { start_search }
+import ./groups/weighted_group
 import ./problem { check_weights }
-import ./proofs/group_terms { is_missing, qualifies }
+import ./proofs/group_terms { is_heaviest, is_missing, qualifies }
 import ./proofs/timetable_lemmas { reason_rules_out }
 import ./proofs/timetable_terms {
   is_floor, is_high_enough, is_in_order, is_timetable, is_true_problem, is_true_reason, makes_sense,
@@ -31,7 +32,7 @@ pub type Rules = rules.Rules
 pub type Search = search.Search
 pub type Seats = rules.Seats
 pub type Timetable = planner.Timetable
-pub type WeightedGroup = heaviest.WeightedGroup
+pub type WeightedGroup = weighted_group.WeightedGroup
 
 // Starts a listing of the maximal groups that qualify. Each comes exactly once, and the order
 // depends only on the arguments. No searching is done until a group is asked for. It fails if a
@@ -76,7 +77,7 @@ pub fn heaviest_group(graph: Graph, weights: [Int], query: Query = Query {}) -> 
     }
   }
 
-  claim if succeeds { heaviest.is_heaviest(graph, weights, query, result) }
+  claim if succeeds { is_heaviest(graph, weights, query, result) }
 
   check_weights(weights, graph.item_count())
   check_query(query, graph.item_count())

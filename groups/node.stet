@@ -5,8 +5,8 @@ import bitset { BitSet }
 import ../graph { Graph }
 import ../proofs/group_lemmas { count_falls, sum_of_part }
 import ../proofs/group_terms {
-  avoids, can_join, count_in, group_weight, includes, is_choice, is_clique, is_in, is_maximal,
-  weight_of, weight_within,
+  avoids, can_join, count_in, group_weight, includes, is_clique, is_in, is_maximal, weight_of,
+  weight_within,
 }
 import ./coloring
 
@@ -194,50 +194,6 @@ pub proof fn weight_of_covered(graph: Graph, node: Node, group: [Int], weights: 
 
   sum_of_part(group, node.members, item => weight_of(weights, item))
   prove every item in group { node.members.has(item) != is_in(node.candidates, item) }
-}
-
-// What a group has besides the node's members.
-pub spec fn Node.choice_in(self, group: [Int]) -> [Int] {
-  group.filter(item => is_in(@candidates, item))
-}
-
-// A node's groups are its members with a choice from the items that could join them.
-pub proof fn group_has_choice(
-  graph: Graph,
-  node: Node,
-  joinable: BitSet,
-  group: [Int],
-  weights: [Int],
-) {
-  require node.is_valid(graph), is_maximal(graph, group), node.covers(group)
-  require every item: Int { joinable.has(item) == can_join(graph, node.members, item) }
-
-  spec choice = node.choice_in(group)
-  claim is_choice(graph, joinable, node.candidates, choice)
-  claim group.size == node.members.size + choice.size and group.size <= graph.item_count()
-  claim group_weight(group, weights)
-    == group_weight(node.members, weights) + group_weight(choice, weights)
-
-  filter_is(group, item => is_in(node.candidates, item))
-  filter_sum(group, item => is_in(node.candidates, item), item => weight_of(weights, item))
-  weight_of_covered(graph, node, group, weights)
-  sum_of_part(group, node.members, _ => 1)
-  prove every item in group { node.members.has(item) != is_in(node.candidates, item) }
-  pigeonhole_in_range(group, item => item, 0, graph.item_count())
-  prove every item in 0..graph.item_count() {
-    if joinable.has(item) { not can_join(graph, choice, item) }
-  } by {
-    prove not can_join(graph, group, item)
-  }
-}
-
-pub proof fn choice_completes_group(graph: Graph, node: Node, joinable: BitSet, choice: [Int]) {
-  require node.is_valid(graph), is_choice(graph, joinable, node.candidates, choice)
-  require every item: Int { joinable.has(item) == can_join(graph, node.members, item) }
-  claim is_maximal(graph, node.members + choice) and node.covers(node.members + choice)
-  claim node.members.size + choice.size <= graph.item_count()
-
-  pigeonhole_in_range(node.members + choice, item => item, 0, graph.item_count())
 }
 
 proof fn size_of_covered(graph: Graph, node: Node, group: [Int], unit_weights: [Int]) {

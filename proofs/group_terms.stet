@@ -3,6 +3,7 @@
 import bitset { BitSet }
 import ../graph { Graph }
 import ../groups/query { Query }
+import ../groups/weighted_group { WeightedGroup }
 
 // The group lists items in any order, with none twice, and every pair of them is compatible.
 pub spec fn is_clique(graph: Graph, group: [Int]) -> Bool {
@@ -28,14 +29,27 @@ pub spec fn qualifies(graph: Graph, query: Query, group: [Int]) -> Bool {
     and query.min_size <= group.size <= query.max_size
 }
 
-// The choice is a maximal group of the graph that has just the part's items, and all of its members
-// are allowed.
-pub spec fn is_choice(graph: Graph, part: BitSet, allowed: BitSet, choice: [Int]) -> Bool {
-  is_clique(graph, choice)
-    and (every item in choice { is_in(part, item) and is_in(allowed, item) })
-    and every item in 0..graph.item_count() {
-      if part.has(item) { not can_join(graph, choice, item) }
+// The answer is a qualifying group with its true weight, and no qualifying group weighs more. It's
+// none only if no group qualifies.
+pub spec fn is_heaviest(
+  graph: Graph,
+  weights: [Int],
+  query: Query,
+  answer: WeightedGroup?,
+) -> Bool {
+  is_genuine(graph, weights, query, answer) and every group: List<Int> {
+    if qualifies(graph, query, group) {
+      answer is some(best) and group_weight(group, weights) <= best.weight
     }
+  }
+}
+
+pub spec fn is_genuine(graph: Graph, weights: [Int], query: Query, answer: WeightedGroup?) -> Bool {
+  if answer is some(best) {
+    qualifies(graph, query, best.members)
+      and best.members.is_sorted()
+      and best.weight == group_weight(best.members, weights)
+  }
 }
 
 // The query requires or rules out this position, and the graph has no item there.

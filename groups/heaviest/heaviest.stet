@@ -1,48 +1,23 @@
-// Finds the heaviest group by branch and bound. It makes the listing's own walk, but skips each
-// node that can't beat the best group so far. Parts that no clash joins are searched one by one.
+// Finds the heaviest group, as the required members and the heaviest choice from the other items.
+// Parts that no clash joins are searched one by one.
 
 import bitset { BitSet }
 import ../../graph { Graph }
 import ../../order { Order }
-import ../../proofs/group_lemmas {
-  cliques_join, order_is_irrelevant, renumbering_keeps_groups, same_weights, sum_of_part,
+import ../../proofs/choices {
+  choice_completes_group, choice_in, cliques_join, group_has_choice, is_choice, is_in_any,
+  renumbering_keeps_groups, same_weights, share_is_choice, weight_in_any,
 }
+import ../../proofs/group_lemmas { order_is_irrelevant }
 import ../../proofs/group_terms {
-  are_items, can_join, group_weight, is_choice, is_clique, is_in, qualifies, same_members,
-  weight_of,
+  are_items, can_join, group_weight, is_clique, is_heaviest, is_in, qualifies, weight_of,
 }
-import ../coloring
-import ../node { Node, choice_completes_group, group_has_choice, weight_of_covered }
+import ../node { Node }
 import ../query { Query }
-import ../search { start_search }
+import ../weighted_group { WeightedGroup }
+import ./branch_and_bound { branch_and_bound, total_weight }
 import ./lost_items { lost_items }
-import ./parts { is_in_any, share_is_choice, stands_apart }
-
-// The weight is an i128 so that no sum of Ints can overflow it.
-pub data WeightedGroup { members: List<Int>, weight: i128 }
-
-// The answer is a qualifying group with its true weight, and no qualifying group weighs more. It's
-// none only if no group qualifies.
-pub spec fn is_heaviest(
-  graph: Graph,
-  weights: [Int],
-  query: Query,
-  answer: WeightedGroup?,
-) -> Bool {
-  is_genuine(graph, weights, query, answer) and every group: List<Int> {
-    if qualifies(graph, query, group) {
-      answer is some(best) and group_weight(group, weights) <= best.weight
-    }
-  }
-}
-
-spec fn is_genuine(graph: Graph, weights: [Int], query: Query, answer: WeightedGroup?) -> Bool {
-  if answer is some(best) {
-    qualifies(graph, query, best.members)
-      and best.members.is_sorted()
-      and best.weight == group_weight(best.members, weights)
-  }
-}
+import ./parts { stands_apart }
 
 // Only the items that go with all the required ones are searched, however many others there are.
 pub fn find(graph: Graph, weights: [Int], query: Query) -> WeightedGroup? {
@@ -54,11 +29,11 @@ pub fn find(graph: Graph, weights: [Int], query: Query) -> WeightedGroup? {
   prove every item: Int { joinable.has(item) == can_join(graph, root.members, item) }
   prove every group: List<Int> {
     if qualifies(graph, query, group) {
-      is_choice(graph, joinable, root.candidates, root.choice_in(group))
-        and group.size == root.members.size + root.choice_in(group).size
+      is_choice(graph, joinable, root.candidates, choice_in(root, group))
+        and group.size == root.members.size + choice_in(root, group).size
         and group.size <= graph.item_count()
         and group_weight(group, weights)
-          == group_weight(root.members, weights) + group_weight(root.choice_in(group), weights)
+          == group_weight(root.members, weights) + group_weight(choice_in(root, group), weights)
     }
   } by {
     group_has_choice(graph, root, joinable, group, weights)
@@ -155,10 +130,6 @@ fn heaviest_by_parts(graph: Graph, weights: [Int], items: BitSet, allowed: BitSe
   best
 }
 
-spec fn weight_in_any(group: [Int], some_parts: [BitSet], weights: [Int]) -> Int {
-  group.sum(item => if is_in_any(some_parts, item) { weight_of(weights, item) } else { 0 })
-}
-
 // The search runs on a copy of the part that has the heaviest items first. It then meets a heavy
 // group early, and each color gathers items of similar weight, which makes the bounds much tighter.
 fn heaviest_choice(
@@ -209,68 +180,4 @@ fn heaviest_choice(
   proof renumbering_keeps_groups(graph, ranked_graph, order, allowed, members, best.members)
   proof same_weights(best.members, ranked_weights, members, weights)
   members
-}
-
-fn branch_and_bound(graph: Graph, weights: [Int], query: Query) -> WeightedGroup? {
-  proved require weights.size == graph.item_count()
-
-  // The answer would be right in any order, but could take exponentially longer.
-  proved require every item in 1..weights.size { weights[item - 1] >= weights[item] }
-  claim is_heaviest(graph, weights, query, result)
-
-  var search = start_search(graph, query), best: WeightedGroup? = none
-  while not search.is_finished() {
-    decreases search.work_left()
-
-    // The best so far is a real group, and outweighs or equals each one that's been crossed off.
-    invariant is_genuine(graph, weights, query, best)
-    invariant every group: List<Int> {
-      if qualifies(graph, query, group) and search.times_left(group) == 0 {
-        best is some(leader) and group_weight(group, weights) <= leader.weight
-      }
-    }
-
-    if best is some(leader)
-        and search.new_node() is some(node)
-        and weight_ceiling(graph, weights, node) <= leader.weight {
-      search.skip_node()
-    } else if search.step() is some(members) {
-      weight = total_weight(members, weights)
-      prove every group: List<Int> {
-        if is_clique(graph, group) and same_members(members, group) {
-          group_weight(group, weights) == weight
-        }
-      } by {
-        sum_of_part(group, members, item => weight_of(weights, item))
-      }
-
-      // The ceiling has already ruled out a lighter group, but only speed should depend on that.
-      if best is some(leader) and weight <= leader.weight { continue }
-      best = WeightedGroup { members, weight }
-    }
-  }
-
-  best
-}
-
-// None of the node's groups weighs more than this.
-fn weight_ceiling(graph: Graph, weights: [Int], node: Node) -> i128 {
-  proved require node.is_valid(graph), weights.size == graph.item_count()
-  claim every group: List<Int> {
-    if is_clique(graph, group) and node.covers(group) { group_weight(group, weights) <= result }
-  } by {
-    weight_of_covered(graph, node, group, weights)
-  }
-
-  total_weight(node.members, weights) + coloring.weight_bound(graph, node.candidates, weights)
-}
-
-fn total_weight(members: [Int], weights: [Int]) -> i128 {
-  proved require every member in members { 0 <= member < weights.size }
-  claim result == group_weight(members, weights)
-  claim members.size * Int.min_value() <= result <= members.size * Int.max_value()
-
-  var total: i128 = 0
-  for member in members { total += weights[member] }
-  total
 }

@@ -4,7 +4,7 @@
 import bitset { BitSet }
 import ../../graph { Graph }
 import ../../proofs/group_lemmas { count_falls }
-import ../../proofs/group_terms { are_items, can_join, count_in, is_choice, is_in }
+import ../../proofs/group_terms { are_items, count_in }
 
 // The part is some of the items, and goes with all the others.
 pub spec fn stands_apart(graph: Graph, part: BitSet, items: BitSet) -> Bool {
@@ -78,22 +78,4 @@ fn remove_part(graph: Graph, edit rest: BitSet, first: Size) -> BitSet {
 
   part.remove_all(rest)
   part
-}
-
-pub spec fn is_in_any(parts: [BitSet], item: Int) -> Bool {
-  parts.count(part => is_in(part, item)) > 0
-}
-
-// What a choice has of one part is a choice from that part.
-pub proof fn share_is_choice(
-  graph: Graph,
-  items: BitSet,
-  part: BitSet,
-  allowed: BitSet,
-  choice: [Int],
-) {
-  require stands_apart(graph, part, items), is_choice(graph, items, allowed, choice)
-
-  spec share = choice.filter(item => is_in(part, item))
-  claim is_choice(graph, part, allowed, share)
 }
