@@ -5,19 +5,19 @@ import bitset { BitSet }
 import ../../graph { Graph }
 import ../../order { Order }
 import ../../proofs/choices {
-  choice_completes_group, choice_in, cliques_join, group_has_choice, is_choice, is_in_any,
-  renumbering_keeps_groups, same_weights, share_is_choice, weight_in_any,
+  best_of_all_parts, best_takes_share, choice_completes_heaviest, choices_are_small, is_best_so_far,
+  is_choice, is_heaviest_choice, is_joinable, is_split, renumbering_keeps_groups, same_weights,
 }
 import ../../proofs/group_lemmas { order_is_irrelevant }
 import ../../proofs/group_terms {
-  are_items, can_join, group_weight, is_clique, is_heaviest, is_in, qualifies, weight_of,
+  are_items, group_weight, is_heaviest, is_maximal, qualifies, same_members,
 }
 import ../node { Node }
 import ../query { Query }
 import ../weighted_group { WeightedGroup }
 import ./branch_and_bound { branch_and_bound, total_weight }
 import ./lost_items { lost_items }
-import ./parts { stands_apart }
+import ./parts
 
 // Only the items that go with all the required ones are searched, however many others there are.
 pub fn find(graph: Graph, weights: [Int], query: Query) -> WeightedGroup? {
@@ -26,38 +26,53 @@ pub fn find(graph: Graph, weights: [Int], query: Query) -> WeightedGroup? {
 
   root = try Node.root(graph, query.required, query.ruled_out)
   joinable = root.joinable()
-  prove every item: Int { joinable.has(item) == can_join(graph, root.members, item) }
-  prove every group: List<Int> {
-    if qualifies(graph, query, group) {
-      is_choice(graph, joinable, root.candidates, choice_in(root, group))
-        and group.size == root.members.size + choice_in(root, group).size
-        and group.size <= graph.item_count()
-        and group_weight(group, weights)
-          == group_weight(root.members, weights) + group_weight(choice_in(root, group), weights)
-    }
-  } by {
-    group_has_choice(graph, root, joinable, group, weights)
+  choice = heaviest_addition(graph, weights, query, root, joinable)
+  proof choice_completes_heaviest(graph, weights, query, root, joinable, choice)
+  sorted_group(proof_only(graph), weights, root.members + (try choice))
+}
+
+// The heaviest choice that brings the root's members within the query's size bounds.
+fn heaviest_addition(
+  graph: Graph,
+  weights: [Int],
+  query: Query,
+  root: Node,
+  joinable: BitSet,
+) -> List<Int>? {
+  proved require weights.size == graph.item_count(), is_joinable(graph, root, joinable)
+  claim is_heaviest_choice(
+    graph,
+    weights,
+    joinable,
+    root.candidates,
+    query.min_size - root.members.size,
+    query.max_size - root.members.size,
+    result,
+  ) by {
+    choices_are_small(graph, root, joinable)
   }
 
-  if query.max_size < root.members.size { return none }
-  fewest = max(query.min_size, root.members.size) - root.members.size
-  most = query.max_size - root.members.size
-  choice = try if fewest == 0 and query.max_size >= graph.item_count() {
+  taken = root.members.size
+  if query.max_size < taken { return none }
+
+  fewest = max(query.min_size, taken) - taken
+  if fewest == 0 and query.max_size >= graph.item_count() {
     heaviest_by_parts(graph, weights, joinable, root.candidates)
   } else {
     // What one part gives decides how many the others may, so they're searched together.
-    heaviest_choice(graph, weights, joinable, root.candidates, fewest, most)
+    heaviest_choice(graph, weights, joinable, root.candidates, fewest, query.max_size - taken)
   }
+}
 
-  proof choice_completes_group(graph, root, joinable, choice)
-  var members = copy root.members
-  members.extend(choice)
-  spec unsorted = members
+fn sorted_group(graph: ProofOnly<Graph>, weights: [Int], take members: List<Int>) -> WeightedGroup {
+  proved require weights.size == graph.item_count(), is_maximal(graph, members)
+  claim is_maximal(graph, result.members) and result.members.is_sorted()
+  claim same_members(result.members, old members) and result.members.size == (old members).size
+  claim result.weight == group_weight(result.members, weights)
+    and result.weight == group_weight(old members, weights)
+
   members.sort()
-  proof order_is_irrelevant(graph, members, unsorted)
-  prove qualifies(graph, query, members)
-  prove group_weight(members, weights)
-    == group_weight(root.members, weights) + group_weight(choice, weights)
+  proof order_is_irrelevant(graph, members, old members)
   WeightedGroup { members, weight: total_weight(members, weights) }
 }
 
@@ -65,68 +80,22 @@ pub fn find(graph: Graph, weights: [Int], query: Query) -> WeightedGroup? {
 // could be skipped.
 fn heaviest_by_parts(graph: Graph, weights: [Int], items: BitSet, allowed: BitSet) -> List<Int>? {
   proved require weights.size == graph.item_count(), are_items(graph, items)
-  claim if result is some(best) { is_choice(graph, items, allowed, best) }
-  claim every choice: List<Int> {
-    if is_choice(graph, items, allowed, choice) {
-      result is some(best) and group_weight(choice, weights) <= group_weight(best, weights)
-    }
-  }
+  claim is_heaviest_choice(graph, weights, items, allowed, 0, Int.max_value(), result)
 
   // The easiest come first, since one that has no choice settles the answer.
   queue = parts.split(graph, items).sorted_by(part => part.count_shared(allowed))
-  prove every item: Int {
-    queue.count(part => is_in(part, item)) == Int(items.has(item))
-  }
-
-  prove every part in queue { stands_apart(graph, part, items) }
+  prove is_split(graph, items, queue)
 
   var best = List<Int>()
   for done, part in queue {
-    // `best` is the heaviest choice from the parts that are done.
-    invariant is_clique(graph, best) and every item in best {
-      is_in(items, item) and is_in(allowed, item) and is_in_any(queue[..done], item)
-    }
+    invariant is_best_so_far(graph, weights, items, allowed, queue[..done], best)
 
-    invariant every item in 0..graph.item_count() {
-      if is_in_any(queue[..done], item) { not can_join(graph, best, item) }
-    }
-
-    invariant every choice: List<Int> {
-      if is_choice(graph, items, allowed, choice) {
-        weight_in_any(choice, queue[..done], weights) <= group_weight(best, weights)
-      }
-    }
-
-    prove stands_apart(graph, part, items)
-    prove every item: Int {
-      is_in_any(queue[..done + 1], item) == (is_in_any(queue[..done], item) or is_in(part, item))
-        and not (is_in_any(queue[..done], item) and is_in(part, item))
-    }
-
-    prove every choice: List<Int> {
-      if is_choice(graph, items, allowed, choice) {
-        is_choice(graph, part, allowed, choice.filter(item => is_in(part, item)))
-          and weight_in_any(choice, queue[..done + 1], weights)
-            == weight_in_any(choice, queue[..done], weights)
-              + group_weight(choice.filter(item => is_in(part, item)), weights)
-      }
-    } by {
-      share_is_choice(graph, items, part, allowed, choice)
-      filter_sum(choice, item => is_in(part, item), item => weight_of(weights, item))
-    }
-
-    share = try heaviest_choice(graph, weights, part, allowed, 0, Int.max_value())
-    proof cliques_join(graph, best, share)
-    best += share
+    share = heaviest_choice(graph, weights, part, allowed, 0, Int.max_value())
+    proof best_takes_share(graph, weights, items, allowed, queue, done, best, share)
+    best += try share
   }
 
-  prove every item: Int { is_in_any(queue, item) == items.has(item) }
-  prove every choice: List<Int> {
-    if is_choice(graph, items, allowed, choice) {
-      weight_in_any(choice, queue, weights) == group_weight(choice, weights)
-    }
-  }
-
+  proof best_of_all_parts(graph, weights, items, allowed, queue, best)
   best
 }
 
@@ -141,15 +110,7 @@ fn heaviest_choice(
   max_size: Int,
 ) -> List<Int>? {
   proved require weights.size == graph.item_count(), are_items(graph, part)
-  claim if result is some(best) {
-    is_choice(graph, part, allowed, best) and min_size <= best.size <= max_size
-  }
-
-  claim every choice: List<Int> {
-    if is_choice(graph, part, allowed, choice) and min_size <= choice.size <= max_size {
-      result is some(best) and group_weight(choice, weights) <= group_weight(best, weights)
-    }
-  }
+  claim is_heaviest_choice(graph, weights, part, allowed, min_size, max_size, result)
 
   order = Order.heaviest_first(part, weights)
   ranked_graph = graph.renumbered(order)
