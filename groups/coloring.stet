@@ -1,54 +1,90 @@
-// Bounds what a group can gain from a set of candidates, without searching them.
+// Puts a ceiling on what a group can gain from a set of candidates, without searching them.
 
 import bitset { BitSet }
 import ../graph { Graph }
 import ../proofs/group_lemmas { count_falls }
 import ../proofs/group_terms { are_items, count_in, is_clique, is_in, weight_of, weight_within }
 
-// No compatible choice among these items weighs more than the result. They're greedily sorted into
-// colors, within which every pair clashes, so a group has at most the heaviest of each color. With
-// no weights given, each item counts as one, which bounds the size.
-pub fn weight_bound(graph: Graph, items: BitSet, given: [Int]?) -> i128 {
-  spec weights = or_ones(graph, given)
-
+// No compatible items among these weigh more than the result.
+pub fn weight_ceiling(graph: Graph, items: BitSet, weights: [Int]) -> i128 {
   proved require are_items(graph, items), weights.size == graph.item_count()
   claim every group: List<Int> {
     if is_clique(graph, group) { weight_within(group, items, weights) <= result }
   }
 
+  claim 0 <= result <= graph.item_count() * Int.max_value()
+
+  ceiling(graph, items, :weight(weights))
+}
+
+// No more than this many of the items are all compatible.
+pub fn size_ceiling(graph: Graph, items: BitSet) -> i128 {
+  proved require are_items(graph, items)
+  claim every group: List<Int> {
+    if is_clique(graph, group) { group.count(item => is_in(items, item)) <= result }
+  }
+
   claim if every item: Int { not items.has(item) } { result == 0 }
   claim 0 <= result <= graph.item_count() * Int.max_value()
 
-  var uncolored = copy items, bound: i128 = 0
+  ceiling(graph, items, :size)
+}
+
+// What a ceiling adds up. Sizes need no list, which each stored search would have to keep.
+type Measure = size | weight([Int])
+
+spec fn Measure.amount(self, item: Int) -> Int {
+  match self {
+    :size => 1
+    :weight(weights) => weight_of(weights, item)
+  }
+}
+
+spec fn Measure.is_valid(self, graph: Graph) -> Bool {
+  if self is :weight(weights) { weights.size == graph.item_count() }
+}
+
+spec fn amount_within(group: [Int], set: BitSet, measure: Measure) -> Int {
+  group.sum(item => if is_in(set, item) { measure.amount(item) } else { 0 })
+}
+
+// The items are greedily sorted into colors, within which every pair clashes. So a group has at
+// most one item of each color, and at most that color's greatest amount.
+fn ceiling(graph: Graph, items: BitSet, measure: Measure) -> i128 {
+  proved require are_items(graph, items), measure.is_valid(graph)
+  claim every group: List<Int> {
+    if is_clique(graph, group) { amount_within(group, items, measure) <= result }
+  }
+
+  claim if every item: Int { not items.has(item) } { result == 0 }
+  claim 0 <= result <= graph.item_count() * Int.max_value()
+
+  var uncolored = copy items, total: i128 = 0
   while uncolored.first_from(0) is some(first) {
     decreases count_in(graph, uncolored)
-    invariant 0 <= bound <= (graph.item_count() - count_in(graph, uncolored)) * Int.max_value()
+    invariant 0 <= total <= (graph.item_count() - count_in(graph, uncolored)) * Int.max_value()
     invariant every item: Int {
       if uncolored.has(item) { items.has(item) }
     }
 
     invariant every group: List<Int> {
       if is_clique(graph, group) {
-        weight_within(group, items, weights) <= bound + weight_within(group, uncolored, weights)
+        amount_within(group, items, measure) <= total + amount_within(group, uncolored, measure)
       }
     }
 
     spec before = uncolored
-    bound += remove_color(graph, edit uncolored, first, given)
+    total += remove_color(graph, edit uncolored, first, measure)
     proof count_falls(graph, before, uncolored, first)
   }
 
-  bound
+  total
 }
 
 // Removes `first` and some later items that all clash with each other, and returns the greatest of
-// their weights.
-fn remove_color(graph: Graph, edit uncolored: BitSet, first: Size, given: [Int]?) -> Int {
-  spec weights = or_ones(graph, given)
-
-  proved require are_items(graph, uncolored),
-    uncolored.has(first),
-    weights.size == graph.item_count()
+// their amounts.
+fn remove_color(graph: Graph, edit uncolored: BitSet, first: Size, measure: Measure) -> Int {
+  proved require are_items(graph, uncolored), uncolored.has(first), measure.is_valid(graph)
   claim result >= 0 and not uncolored.has(first)
   claim every item: Int {
     if uncolored.has(item) { (old uncolored).has(item) }
@@ -56,14 +92,14 @@ fn remove_color(graph: Graph, edit uncolored: BitSet, first: Size, given: [Int]?
 
   claim every group: List<Int> {
     if is_clique(graph, group) {
-      weight_within(group, old uncolored, weights)
-        <= result + weight_within(group, uncolored, weights)
+      amount_within(group, old uncolored, measure)
+        <= result + amount_within(group, uncolored, measure)
     }
   } by {
-    loses_at_most_one(graph, group, old uncolored, uncolored, weights, result)
+    loses_at_most_one(graph, group, old uncolored, uncolored, measure, result)
   }
 
-  var clashing = copy uncolored, heaviest = 0, from = first
+  var clashing = copy uncolored, greatest = 0, from = first
   while clashing.first_from(from) is some(item) {
     decreases graph.item_count() - from
     invariant not uncolored.has(first) or (from == first and clashing.has(first))
@@ -73,7 +109,7 @@ fn remove_color(graph: Graph, edit uncolored: BitSet, first: Size, given: [Int]?
 
     invariant every a in 0..graph.item_count() {
       if was_removed(a, old uncolored, uncolored) {
-        weight_of(weights, a) <= heaviest and every b in 0..graph.item_count() {
+        measure.amount(a) <= greatest and every b in 0..graph.item_count() {
           if clashing.has(b) or was_removed(b, old uncolored, uncolored) { not graph.links(a, b) }
         }
       }
@@ -81,16 +117,15 @@ fn remove_color(graph: Graph, edit uncolored: BitSet, first: Size, given: [Int]?
 
     uncolored.remove(item)
     clashing.remove_all(graph.neighbors(item))
-    heaviest = max(heaviest, if given is some(each) { each[item] } else { 1 })
+    greatest = max(greatest, match measure {
+      :size => 1
+      :weight(weights) => weights[item]
+    })
+
     from = item + 1
   }
 
-  heaviest
-}
-
-// The weights that are given, or else a 1 for each item.
-pub spec fn or_ones(graph: Graph, given: [Int]?) -> [Int] {
-  if given is some(weights) { weights } else { range_list(0, graph.item_count()).map(_ => 1) }
+  greatest
 }
 
 spec fn was_removed(item: Int, before: BitSet, after: BitSet) -> Bool {
@@ -103,21 +138,21 @@ proof fn loses_at_most_one(
   group: [Int],
   before: BitSet,
   after: BitSet,
-  weights: [Int],
-  heaviest: Int,
+  measure: Measure,
+  greatest: Int,
 ) {
-  require is_clique(graph, group), heaviest >= 0
+  require is_clique(graph, group), greatest >= 0
   require every a in group {
     if is_in(after, a) { is_in(before, a) }
   }
 
   require every a in group {
     if was_removed(a, before, after) {
-      weight_of(weights, a) <= heaviest and every b in group {
+      measure.amount(a) <= greatest and every b in group {
         if was_removed(b, before, after) { not graph.links(a, b) }
       }
     }
   }
 
-  claim weight_within(group, before, weights) <= heaviest + weight_within(group, after, weights)
+  claim amount_within(group, before, measure) <= greatest + amount_within(group, after, measure)
 }

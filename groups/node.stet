@@ -130,7 +130,7 @@ pub fn Node.may_fit(self, graph: Graph, min_size: Int, max_size: Int) -> Bool {
   claim every group: List<Int> {
     if is_maximal(graph, group) and @covers(group) and min_size <= group.size <= max_size { result }
   } by {
-    size_of_covered(graph, self, group, coloring.or_ones(graph, none))
+    size_of_covered(graph, self, group)
   }
 
   claim if result and every item: Int { not @candidates.has(item) } {
@@ -146,8 +146,7 @@ pub fn Node.may_fit(self, graph: Graph, min_size: Int, max_size: Int) -> Bool {
   smallest = @members.size + Int(@candidates.first_from(0) is not none)
   if max(smallest, min_size) > max_size { return false }
 
-  smallest >= min_size
-    or @members.size + coloring.weight_bound(graph, @candidates, none) >= min_size
+  smallest >= min_size or @members.size + coloring.size_ceiling(graph, @candidates) >= min_size
 }
 
 // Of the items that go with all the members, returns one that goes with the most candidates, since
@@ -196,17 +195,16 @@ pub proof fn weight_of_covered(graph: Graph, node: Node, group: [Int], weights: 
   prove every item in group { node.members.has(item) != is_in(node.candidates, item) }
 }
 
-proof fn size_of_covered(graph: Graph, node: Node, group: [Int], unit_weights: [Int]) {
+// A node's group has the members and some candidates, and at least one if there are any.
+proof fn size_of_covered(graph: Graph, node: Node, group: [Int]) {
   require node.is_valid(graph), is_maximal(graph, group), node.covers(group)
-  require unit_weights.size == graph.item_count(), every weight in unit_weights { weight == 1 }
-  claim group.size == node.members.size + weight_within(group, node.candidates, unit_weights)
-  claim group.size >= node.members.size
+  claim group.size == node.members.size + group.count(item => is_in(node.candidates, item))
   claim every item: Int {
     if node.candidates.has(item) { group.size > node.members.size }
   }
 
-  weight_of_covered(graph, node, group, unit_weights)
-  sum_bounds(group, item => weight_of(unit_weights, item), 1, 1)
+  sum_of_part(group, node.members, _ => 1)
+  prove every item in group { node.members.has(item) != is_in(node.candidates, item) }
 }
 
 pub proof fn work_halves(graph: Graph, whole: Node, part: Node, lost: Size) {

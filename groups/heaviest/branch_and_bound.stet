@@ -33,7 +33,7 @@ pub fn branch_and_bound(graph: Graph, weights: [Int], query: Query) -> WeightedG
 
     if best is some(leader)
         and search.new_node() is some(node)
-        and weight_ceiling(graph, weights, node) <= leader.weight {
+        and node_ceiling(graph, weights, node) <= leader.weight {
       search.skip_node()
     } else if search.step() is some(members) {
       weight = total_weight(members, weights)
@@ -55,7 +55,7 @@ pub fn branch_and_bound(graph: Graph, weights: [Int], query: Query) -> WeightedG
 }
 
 // None of the node's groups weighs more than this.
-fn weight_ceiling(graph: Graph, weights: [Int], node: Node) -> i128 {
+fn node_ceiling(graph: Graph, weights: [Int], node: Node) -> i128 {
   proved require node.is_valid(graph), weights.size == graph.item_count()
   claim every group: List<Int> {
     if is_clique(graph, group) and node.covers(group) { group_weight(group, weights) <= result }
@@ -63,7 +63,7 @@ fn weight_ceiling(graph: Graph, weights: [Int], node: Node) -> i128 {
     weight_of_covered(graph, node, group, weights)
   }
 
-  total_weight(node.members, weights) + coloring.weight_bound(graph, node.candidates, weights)
+  total_weight(node.members, weights) + coloring.weight_ceiling(graph, node.candidates, weights)
 }
 
 pub fn total_weight(members: [Int], weights: [Int]) -> i128 {

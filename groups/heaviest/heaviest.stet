@@ -100,7 +100,8 @@ fn heaviest_by_parts(graph: Graph, weights: [Int], items: BitSet, allowed: BitSe
 }
 
 // The search runs on a copy of the part that has the heaviest items first. It then meets a heavy
-// group early, and each color gathers items of similar weight, which makes the bounds much tighter.
+// group early, and each color gathers items of similar weight, which makes the ceilings much
+// tighter.
 fn heaviest_choice(
   graph: Graph,
   weights: [Int],
