@@ -1,7 +1,7 @@
 // Facts about timetables that several proofs use. None of this is compiled.
 
 import ../graph { Graph }
-import ../timetable/rules { NoTimetable, Rules, Seats }
+import ../timetable/rules { NoTimetable, Rules }
 import ./group_lemmas { sum_of_part }
 import ./group_terms { includes }
 import ./timetable_terms {
@@ -66,85 +66,4 @@ pub proof fn sorting_keeps_slot(graph: Graph, rules: Rules, sorted: [Int], slot:
   claim every item: Int { sorted.has(item) == slot.has(item) }
 
   permutation_has_same_items(sorted, slot)
-}
-
-// If no slot has more than `limit` of something, all the items have at most that for each slot.
-pub proof fn shared_out(
-  graph: Graph,
-  rules: Rules,
-  slots: [List<Int>],
-  amount: fn(Int) -> Int,
-  limit: Int,
-) {
-  require is_timetable(graph, rules, slots), every slot in slots { slot.sum(amount) <= limit }
-  claim range_list(0, graph.item_count()).sum(amount) <= limit * slots.size
-
-  spec items = range_list(0, graph.item_count())
-  prove every slot in slots {
-    slot.sum(amount) == items.sum(item => if slot.has(item) { amount(item) } else { 0 })
-  } by {
-    prove every item in slot { items[item] == item and items.has(item) }
-    sum_of_part(items, slot, amount)
-  }
-
-  prove every item in items {
-    amount(item) == slots.sum(slot => if slot.has(item) { amount(item) } else { 0 })
-  } by {
-    sum_where(slots, slot => slot.has(item), amount(item))
-  }
-
-  sum_by_rows_or_columns(
-    slots,
-    items,
-    (slot, item) => if slot.has(item) { amount(item) } else { 0 },
-    slot => slot.sum(amount),
-    amount,
-  )
-  sum_le(slots, slot => slot.sum(amount), _ => limit)
-}
-
-proof fn sum_where<T: Exact>(items: [T], test: fn(T) -> Bool, amount: Int) {
-  claim items.sum(item => if test(item) { amount } else { 0 }) == amount * items.count(test)
-}
-
-pub proof fn clash_needs_two(graph: Graph, rules: Rules, a: Int, b: Int) {
-  require 0 <= b < a < graph.item_count(), not graph.links(a, b)
-  claim every slots: List<List<Int>> {
-    if is_timetable(graph, rules, slots) { slots.size >= 2 }
-  } by {
-    has_home(graph, rules, slots, a)
-    has_home(graph, rules, slots, b)
-  }
-}
-
-pub proof fn few_heavy_items_fit(
-  graph: Graph,
-  rules: Rules,
-  seats: Seats,
-  slots: [List<Int>],
-  threshold: Int,
-) {
-  require makes_sense(graph, rules),
-    rules.seats == seats,
-    is_timetable(graph, rules, slots),
-    threshold > 0
-  claim seats.weights.count(weight => weight >= threshold) <= (seats.limit / threshold) * slots.size
-
-  prove every slot in slots {
-    slot.sum(item => Int(item_weight(rules, item) >= threshold)) <= seats.limit / threshold
-  } by {
-    sum_le(
-      slot,
-      item => threshold * Int(item_weight(rules, item) >= threshold),
-      item => item_weight(rules, item),
-    )
-  }
-
-  shared_out(
-    graph,
-    rules,
-    slots,
-    item => Int(item_weight(rules, item) >= threshold),
-    seats.limit / threshold,
-  )
 }

@@ -1,13 +1,15 @@
 // Bounds the number of slots that any timetable needs, without searching.
 
 import bitset { BitSet }
-import ../proofs/floor_lemmas { blocks_have_room, few_fit, has_room }
-import ../proofs/timetable_lemmas { clash_needs_two, few_heavy_items_fit, part_fits, shared_out }
+import ../proofs/floor_lemmas {
+  blocks_have_room, clash_needs_two, few_fit, has_room, items_have_room, rivals_need_a_slot_each,
+  shared_out,
+}
+import ../proofs/timetable_lemmas { part_fits }
 import ../proofs/timetable_terms {
   any_pair_clashes, is_floor, is_high_enough, is_timetable, item_weight, slot_weight, weight_limit,
 }
-import ./bundle { slot_mates_admit }
-import ./puzzle { Puzzle, block_has_home }
+import ./puzzle { Puzzle }
 
 // `order` has the blocks, and the bound is best if the hardest to place come first.
 pub fn quick_floor(puzzle: Puzzle, order: [Size]) -> Int {
@@ -66,43 +68,19 @@ fn by_heavy_items(puzzle: Puzzle) -> Int {
   claim is_floor(puzzle.graph, puzzle.rules, result)
 
   seats = puzzle.rules.seats else return 0
-  prove every slots: List<List<Int>> {
-    if is_timetable(puzzle.graph, puzzle.rules, slots) {
-      has_room(seats.weights, seats.limit, slots.size)
-    }
-  } by {
-    prove every threshold in 1..=seats.limit {
-      few_fit(seats.weights, seats.limit, threshold, slots.size)
-    } by {
-      few_heavy_items_fit(puzzle.graph, puzzle.rules, seats, slots, threshold)
-    }
-  }
-
+  proof items_have_room(puzzle, seats)
   slots_for_largest(seats.weights, seats.limit)
 }
 
 // The same goes for joined lists, by either limit. A slot of five rooms takes only two pairs.
+// This doesn't replace the count of items, since it sees two heavy ones that are joined as just
+// one.
 fn by_large_blocks(puzzle: Puzzle) -> Int {
   claim is_floor(puzzle.graph, puzzle.rules, result)
 
   sizes = puzzle.blocks.map(block => Int(block.members.size))
   weights = puzzle.blocks.map(block => block.weight)
-  prove every slots: List<List<Int>> {
-    if is_timetable(puzzle.graph, puzzle.rules, slots) {
-      has_room(sizes, puzzle.rules.rooms, slots.size)
-        and has_room(weights, weight_limit(puzzle.rules), slots.size)
-    }
-  } by {
-    blocks_have_room(puzzle, slots, _ => 1, sizes, puzzle.rules.rooms)
-    blocks_have_room(
-      puzzle,
-      slots,
-      item => item_weight(puzzle.rules, item),
-      weights,
-      weight_limit(puzzle.rules),
-    )
-  }
-
+  proof blocks_have_room(puzzle, sizes, weights)
   max(
     slots_for_largest(sizes, puzzle.rules.rooms),
     slots_for_largest(weights, puzzle.rules.max_weight()),
@@ -152,35 +130,6 @@ fn by_rivals(puzzle: Puzzle, order: [Size]) -> Int {
   }
 
   chosen.size
-}
-
-spec fn are_rivals(puzzle: Puzzle, blocks: [Size]) -> Bool {
-  (every block in blocks { block < puzzle.blocks.size }) and every later, a in blocks {
-    every earlier in 0..later {
-      a != blocks[earlier]
-        and not puzzle.blocks[a].admits(puzzle.blocks[blocks[earlier]], puzzle.rules)
-    }
-  }
-}
-
-proof fn rivals_need_a_slot_each(puzzle: Puzzle, rivals: [Size], slots: [List<Int>]) {
-  require are_rivals(puzzle, rivals), is_timetable(puzzle.graph, puzzle.rules, slots)
-  claim rivals.size <= slots.size
-
-  spec bundles = rivals.map(block => puzzle.blocks[block])
-  prove every at, bundle in bundles { bundle.is_whole_in(slots) } by {
-    block_has_home(puzzle, slots, rivals[at])
-  }
-
-  prove every later, a in bundles {
-    every earlier in 0..later { a.home(slots) != bundles[earlier].home(slots) }
-  } by {
-    if a.home(slots) == bundles[earlier].home(slots) {
-      slot_mates_admit(puzzle.graph, puzzle.rules, a, bundles[earlier], slots[a.home(slots)])
-    }
-  }
-
-  pigeonhole_in_range(bundles, bundle => bundle.home(slots), 0, slots.size)
 }
 
 fn has_clash(puzzle: Puzzle) -> Bool {
