@@ -232,7 +232,7 @@ pub fn timetable_is_safe(graph: Graph, rules: Rules, effort: Effort) -> List<Lis
 
   slots = cliques.timetable(graph, rules, effort).slots
   prove every slot in slots { passes_by_hand(graph, rules, slot) } by {
-    same_check(graph, rules, slot)
+    by_hand_agrees_with_is_slot(graph, rules, slot)
   }
 
   slots
@@ -273,6 +273,8 @@ spec fn passes_by_hand(graph: Graph, rules: Rules, slot: [Int]) -> Bool {
     }
 }
 
-proof fn same_check(graph: Graph, rules: Rules, slot: [Int]) {
+// The check by hand passes just the slots that the claims' own term does, so `is_slot` neither lets
+// a bad slot through nor shuts a good one out.
+proof fn by_hand_agrees_with_is_slot(graph: Graph, rules: Rules, slot: [Int]) {
   claim passes_by_hand(graph, rules, slot) == is_slot(graph, rules, slot)
 }

@@ -30,8 +30,13 @@ pub proof fn has_home(graph: Graph, rules: Rules, slots: [List<Int>], item: Int)
   prove slots.count(slot => slot.has(item)) == 1
 }
 
+// The most items that a List has room for in Stet.
+pub const max_list_size = 1 << 48
+
+// `must_share` only speaks of lists that code could hold, but a proof's lists and numbers have no
+// limit. So the slot has to be that short, and made of Ints.
 pub proof fn shares_slot(together: [List<Int>], a: Int, b: Int, slot: [Int]) {
-  require must_share(together, a, b), keeps_together(together, slot), slot.size <= 1 << 48
+  require must_share(together, a, b), keeps_together(together, slot), slot.size <= max_list_size
   require every item in slot { 0 <= item <= Int.max_value() }
   claim slot.has(a) == slot.has(b)
 }

@@ -18,6 +18,10 @@ pub data Timetable {
 // What a step costs besides its comparisons, mostly for allocating.
 const step_overhead = 100
 
+// A step's cost is at most about the product of two Sizes, which is 2^112, so none reaches this. It
+// leaves room in an i128 to add a cost to the effort that's spent, or to the repair's credit.
+const step_cost_limit: i128 = 1 << 120
+
 // The planner is never told the effort, which only decides when its steps stop. So more effort
 // takes the same steps and then some more, and can't end with more slots.
 pub fn plan(puzzle: Puzzle, effort: Effort) -> Timetable {
@@ -103,7 +107,7 @@ fn Planner.new(puzzle: Puzzle) -> Planner {
 }
 
 fn Planner.step_cost(self, puzzle: Puzzle) -> i128 {
-  claim 0 < result < 1 << 120
+  claim 0 < result < step_cost_limit
 
   step_overhead
     + if @repair_credit > 0 { @repair.step_cost(puzzle) } else { @attempt.step_cost(puzzle) }

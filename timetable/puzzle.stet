@@ -2,7 +2,7 @@
 
 import ../graph { Graph }
 import ../proofs/group_terms { is_clique }
-import ../proofs/timetable_lemmas { has_home, shares_slot }
+import ../proofs/timetable_lemmas { has_home, max_list_size, shares_slot }
 import ../proofs/timetable_terms {
   home, is_ascending, is_forced_clash, is_timetable, is_true_reason, keeps_together, makes_sense,
   must_share,
@@ -76,11 +76,11 @@ pub spec fn Puzzle.is_order(self, order: [Size]) -> Bool {
     and every block in 0..@blocks.size { order.has(block) }
 }
 
-// A slot has all of a block, or none of it.
+// A slot has all of a block, or none of it. The limit on its size is for `shares_slot`.
 pub proof fn block_is_whole(puzzle: Puzzle, slot: [Int], a: Int, b: Int) {
   require keeps_together(puzzle.rules.together, slot),
     every item in slot { 0 <= item < puzzle.block_of.size },
-    slot.size <= 1 << 48
+    slot.size <= max_list_size
   require 0 <= a < puzzle.block_of.size, 0 <= b < puzzle.block_of.size
   claim if puzzle.block_of[a] == puzzle.block_of[b] { slot.has(a) == slot.has(b) }
 
