@@ -1,11 +1,27 @@
 # cliques
 
-Give this package a list of items and a test of whether two go together. It finds the groups in
-which every pair is compatible and which no other item could join, such as courses that can share a
-slot, or proteins that all interact. It runs Bron-Kerbosch search with pivoting, one group at a
-time. It can also make a whole timetable, which puts each item in one of as few slots as possible.
+This is a Stet package that finds groups of items that all go together, such as courses that can
+share a slot, or proteins that all interact. You give it a list of items and a test of whether two
+are compatible. It lists the groups in which every pair is compatible and which no other item could
+join, one group at a time, by Bron-Kerbosch search with pivoting. It can also find the heaviest of
+those groups, or make a whole timetable, which puts each item in one of as few slots as possible.
 
-Add it with `stet add DIR local/cliques`, where DIR is this folder.
+It's [proved](#whats-proved) that each qualifying group is listed exactly once, that none outweighs
+the heaviest, and that a timetable keeps your rules. The order of the listing, the speed and the
+memory are among the things that are [only tested](#whats-only-tested).
+
+## Getting a first answer
+
+In an empty folder, create a program and add the package to it. Replace DIR with the path of the
+folder that has this README.md. `stet add` mentions a few unproved guards and loops, which is
+[expected](#where-the-proofs-stop).
+
+```sh
+stet new . tool empty
+stet add DIR local/cliques
+```
+
+Then replace src/main.stet with this program.
 
 ```stet
 import local/cliques { Graph, Query, Rules }
@@ -16,26 +32,41 @@ fn main() {
 
   // A group is a list of positions in `words`, in ascending order.
   for group in cliques.groups(graph, Query { required: [1], min_size: 3 }) {
-    Console.print(group.map(at => words[at]).join(" "))  // "cat dog emu", then "dog emu yak"
+    Console.print(group.map(at => words[at]).join(" "))
   }
 
   if cliques.heaviest_group(graph, [4, 30, 40, 500, 6]) is some(best) {
-    Console.print("{best.members} weighs {best.weight}")  // [1, 2, 3] weighs 570
+    Console.print("{best.members} weighs {best.weight}")
   }
 
   // The same question, for the groups that don't have "yak".
   if cliques.heaviest_group(graph, [4, 30, 40, 500, 6], Query { ruled_out: [3] }) is some(best) {
-    Console.print("{best.members} weighs {best.weight}")  // [0, 1, 2] weighs 74
+    Console.print("{best.members} weighs {best.weight}")
   }
 
   // At most two words in a slot, and "dog" must be with "yak".
   timetable = cliques.timetable(graph, Rules { rooms: 2, together: [[1, 3]] })
-  Console.print("{timetable.slots}")  // [[0, 4], [1, 3], [2]]
-  Console.print("No timetable has fewer than {timetable.floor} slots")  // 3
+  Console.print("{timetable.slots}")
+  Console.print("No timetable has fewer than {timetable.floor} slots")
 }
 ```
 
+Run it with `stet run`, and it prints these lines.
+
+```text
+cat dog emu
+dog emu yak
+[1, 2, 3] weighs 570
+[0, 1, 2] weighs 74
+[[0, 4], [1, 3], [2]]
+No timetable has fewer than 3 slots
+```
+
 demo/main.stet is a longer example, which makes a timetable for five courses.
+
+**If you write a package that uses this one, adding yours looks like a failure.** `stet add` of your
+package reports unproved guards in this one, says "NOT READY" and exits with 3. Both packages are
+installed all the same, and a program that uses yours builds and runs.
 
 ## Calls
 
@@ -62,8 +93,7 @@ same way. With no items, the empty group is the only one.
 
 ### Ruling items out
 
-A ruled-out item keeps its position and still needs a weight. No pair is tested again. Ruling out
-usually saves work, but not always: see "What can still be slow".
+A ruled-out item keeps its position and still needs a weight. No pair is tested again.
 
 Like a size bound, **ruling out only filters.** A group that has the item is skipped, and you don't
 get the rest of it instead, since the item could join that. Above, "emu" goes with every other word,
@@ -110,47 +140,19 @@ which items to look at, and names a clash if there is one.
 
 ### Effort
 
-Finding the fewest slots can take exponential time, so pass `effort: :up_to(units)` or
-`effort: :unlimited`. A unit is about one comparison of an item with a slot, so **100 million take
-about a second,** give or take a factor of two, on any size of graph. More effort never gives more
-slots. These figures are for a college of 300 courses with no limits, in tests/college.tests.
+To say how hard to look for fewer slots, pass `effort: :up_to(units)` or `effort: :unlimited`. A
+unit is about one comparison of an item with a slot, and leaving the effort out allows 50 million.
+More effort never gives more slots, and with `:unlimited` you get the fewest possible.
 
-| Effort | Time | Slots | Floor |
-|-|-:|-:|-:|
-| `:up_to(0)` | under 1 ms | 27 | 6 |
-| `:up_to(1_000_000)` | 7 ms | 23 | 9 |
-| Left out, which is 50 million | 0.4 s | 21 | 10 |
-| `:up_to(1_000_000_000)` | 7 s | 21 | 11 |
-
-The first timetable and floor take no effort. Their time grows as n², to at most about 2 s for
-20,000 items. Effort then goes half to moving items about to empty a slot, and half to an exhaustive
-search that either meets the floor or raises it.
-
-With `:unlimited` you get the fewest slots possible, but **you may wait for ever in practice.** If
-half the pairs clash at random, 60 items take around a second, and a few more take many times that.
-Some questions of only 26 items stall: see "What can still be slow". A large question only ends soon
-if its floor is easy to meet, as the college's is with six rooms.
-
-Making a timetable copies the graph's rows. The exhaustive search also keeps a draft for each choice
-that it may come back to, so at worst its memory grows as n². It took 60 MB for 5,000 items.
+The first timetable and floor take no effort. Effort then goes half to moving items about to empty a
+slot, and half to an exhaustive search that either meets the floor or raises it.
 
 ## Time and memory
 
+### Finding groups
+
 There can be 3^(n/3) groups of n items, and **the search can take exponential time, even between two
-results.** A graph of n items takes up to about n²/8 bytes, or twice that with its rows' spare room.
-Its searches share it, but `heaviest_group` makes up to a second one while it runs. A search on its
-way to a group of k items holds about kn/2 + 4k² bytes and a copy of its query, and doesn't keep the
-groups that it has returned.
-
-`heaviest_group` looks only at the items that go with all the required members. Without size bounds,
-it also splits those into sets with no clash between one set and another, and searches each alone.
-So small departments are quick, however many there are.
-
-Ruling items out usually saves time. With half of the 20,000 items below ruled out, the listing
-takes a third as long. If ruling out one item leaves others in no group, `heaviest_group` drops
-those too before it searches.
-
-These times are for random graphs, on one core.
+results.** These times are for random graphs, on one core.
 
 | Items | Compatible pairs | Job | Time |
 |-:|-:|-|-:|
@@ -160,24 +162,62 @@ These times are for random graphs, on one core.
 | 100,000 | 0.02% | Test the pairs and list a million groups, in 1.9 GB | 18 s |
 | 200 | 80% | Find the heaviest group | 1 s |
 
-### What can still be slow
+A large group is slow to list even if it's the only one, since a pivot is chosen for each member. If
+all n items go together, the time grows as n³: about 5 s for 10,000 items, and a minute for 20,000.
+Size bounds that leave few of very many groups, or none, can be slow too. A `max_size` that's just
+too small can stall a listing of 90 items.
 
-- **The heaviest group of a large set that clashes tie together,** if most of its pairs are
-  compatible. The college's 300 courses, weighed by class size, take minutes. One item that clashes
-  with every department ties them together, even if it's ruled out.
-- **The heaviest group with size bounds.** The departments are then searched together, so 120 items
-  in small ones can stall.
-- **The heaviest group with items ruled out of a large set.** The search prunes by the best group
-  that it has found, so losing the heavy ones can make it about as slow as that query's listing.
-- **A query that leaves few of very many groups, or none.** Size bounds and ruled-out items only
-  filter, so a `max_size` that's just too small can stall a listing of 90 items.
-- **Listing a large group,** even if it's the only one, since a pivot is chosen for each member. If
-  all n items go together, the time grows as n³: about 5 s for 10,000 items, and a minute for
-  20,000.
-- **A timetable with no limit on effort, even of only 26 items.** Take two rooms and two departments
-  whose courses go together only within a department. With 11 courses in each it takes about 20 s,
-  and with 13 there's no answer after minutes. Joined lists of mixed sizes, or a tight fit of seats,
-  can stall it too, though nothing clashes.
+A graph of n items takes up to about n²/8 bytes, or twice that with its rows' spare room. Its
+searches share it. A search on its way to a group of k items holds about kn/2 + 4k² bytes and a copy
+of its query, and doesn't keep the groups that it has returned.
+
+### The heaviest group
+
+`heaviest_group` looks only at the items that go with all the required members, and makes up to a
+second graph while it runs. Without size bounds, it splits those items into sets with no clash
+between one set and another, and searches each alone. So small departments are quick, however many
+there are. With size bounds they're searched together, and 120 items in small ones can stall.
+
+A large set that clashes tie together is slow if most of its pairs are compatible. The 300 courses
+of the college below, weighed by class size, take minutes. One item that clashes with every
+department is enough to tie them together.
+
+### What ruling out costs
+
+Ruling items out usually saves time. With half of the 20,000 items above ruled out, the listing
+takes a third as long. If ruling out one item leaves others in no group, `heaviest_group` drops
+those too before it searches. But it doesn't always help.
+
+- A query that leaves few of very many groups, or none, can still take a long time to list.
+- `heaviest_group` prunes by the best group that it has found, so ruling the heavy ones out of a
+  large set can make it about as slow as that query's listing.
+- An item that ties departments together still does so when it's ruled out.
+
+### Making a timetable
+
+The time for the first timetable and floor grows as n², to at most about 2 s for 20,000 items. After
+that, **100 million units of effort take about a second,** give or take a factor of two, on any size
+of graph. These figures are for a college of 300 courses with no limits, in tests/college.tests.
+
+| Effort | Time | Slots | Floor |
+|-|-:|-:|-:|
+| `:up_to(0)` | under 1 ms | 27 | 6 |
+| `:up_to(1_000_000)` | 7 ms | 23 | 9 |
+| Left out | 0.4 s | 21 | 10 |
+| `:up_to(1_000_000_000)` | 7 s | 21 | 11 |
+
+Finding the fewest slots can take exponential time, so **with `:unlimited` you may wait for ever in
+practice.** If half the pairs clash at random, 60 items take around a second, and a few more take
+many times that. A large question only ends soon if its floor is easy to meet, as the college's is
+with six rooms.
+
+Even 26 items can stall it. Take two rooms and two departments whose courses go together only within
+a department. With 11 courses in each it takes about 20 s, and with 13 there's no answer after
+minutes. Joined lists of mixed sizes, or a tight fit of seats, can stall it too, though nothing
+clashes.
+
+Making a timetable copies the graph's rows. The exhaustive search also keeps a draft for each choice
+that it may come back to, so at worst its memory grows as n². It took 60 MB for 5,000 items.
 
 ## What's proved
 
@@ -230,8 +270,8 @@ In all of those, "compatible" means what the graph says. These two say that it m
   - Write `claim never panics` and `claim terminates` on your function that calls the package, and
     `must only panic explicitly` for your own code. Begin a `for` over a search with
     `decreases _rest.work_left()`. test/added.sh has an example.
-  - Or keep both lines, and copy the package's files into a restricted folder of your program, whose
-    claims Stet does use. test/vendored.sh shows how.
+  - Or keep both lines, and copy the package's source files, with their folders, into a restricted
+    folder of your program, whose claims Stet does use. test/vendored.sh shows how.
 - **`count()`** is std's, and isn't proved free of panics, since it would overflow at 2^63 groups.
 - **Time.** Nothing is proved about how long a call takes. One that's proved to end may still take
   longer than you can wait.
@@ -240,28 +280,34 @@ In all of those, "compatible" means what the graph says. These two say that it m
 
 ## What's only tested
 
-- The order of the listing, which is compared with the textbook's recursive search with pivoting,
-  and doesn't depend on the order of the ruled-out positions or on repeats among them.
-- That a search does no work until a group is asked for, and none beyond that group.
-- That the search picks the best pivot and follows it. That affects the speed and the order, but not
+- The listing comes in the same order as the textbook's recursive search with pivoting. That order
+  doesn't depend on the order of the ruled-out positions, or on repeats among them.
+- A search does no work until a group is asked for, and none beyond that group.
+- The search picks the best pivot and follows it. That affects the speed and the order, but not
   which groups are listed.
-- That required members, ruled-out items, size bounds and weights save work on some graphs that have
-  far too many groups to visit. They don't on every graph.
-- That the heaviest group comes quickly with a required member, in small departments, and when
-  ruling out an item leaves others in no group.
-- The memory figures under "Time and memory", for groups of up to 500 items.
-- That a copy of a search carries on by itself.
-- The wording of each `Problem` and `NoTimetable`, and which of several faults a `Problem` names.
-- That leaving out the `Rules`, or one of their fields, sets no limit.
-- That more effort never gives more slots. It's proved that no step of the search adds a slot, and
-  only tested that more effort takes the same steps first.
-- That the floor equals the slots when nothing clashes and the joined lists are alike.
-- How few slots a limited effort finds, and that the search stops at the floor.
+- Required members, ruled-out items, size bounds and weights save work on some graphs that have far
+  too many groups to visit.
+- The heaviest group comes quickly with a required member, in small departments, and when ruling out
+  an item leaves others in no group.
+- Graphs and searches keep to the memory figures above, for groups of up to 500 items.
+- A copy of a search carries on by itself.
+- Each `Problem` and `NoTimetable` has the right wording, and of several faults, a `Problem` names
+  the one that NOTES.md says.
+- Leaving out the `Rules`, or one of their fields, sets no limit.
+- More effort never gives more slots. It's proved that no step of the search adds a slot, and only
+  tested that more effort takes the same steps first.
+- The floor equals the slots when nothing clashes and the joined lists are alike.
+- With up to 50 million units, the college's slots and floors are at least as good as those above.
+- The search for a timetable stops at the floor.
 
 The tests also compare the results with checking every subset, for all graphs of up to five items
 and random ones of up to ten. They compare timetables with trying every split, for up to nine items.
-test/large.stet runs graphs of up to 20,000 items. It checks that 300 items get a timetable within
-10 s, and that ruling out all but one of 3^30 groups leaves under a second's work, as do 18,000
-items in small departments. test/proteins.stet checks that heaviest groups with a required member
-take under five times as long as their listings, and that 2,000 stored searches fit in 100 MB. The
-other times, and a timetable's memory, were measured by hand, and nothing checks them.
+test/large.stet runs graphs of up to 20,000 items, and checks that 300 items get a timetable within
+10 s. It allows a second for 3^30 groups with all but one ruled out, for the heaviest of 3^60 groups
+or of 2^40 that tie, and for 18,000 items in small departments. test/proteins.stet checks that
+heaviest groups with a required member take under five times as long as their listings, and that
+2,000 stored searches fit in 100 MB. The other times, and a timetable's memory, were measured by
+hand, and nothing checks them.
+
+To run all the proofs and tests, run `stet prove --thorough` and then
+`stet test --thorough --scripts` in this folder. AGENTS.md says how the code is laid out.
