@@ -120,7 +120,6 @@ proof fn group_has_choice(
     == group_weight(node.members, weights) + group_weight(choice, weights)
 
   filter_is(group, item => is_in(node.candidates, item))
-  filter_sum(group, item => is_in(node.candidates, item), item => weight_of(weights, item))
   weight_of_covered(graph, node, group, weights)
   sum_of_part(group, node.members, _ => 1)
   prove every item in group { node.members.has(item) != is_in(node.candidates, item) }
@@ -234,12 +233,6 @@ pub proof fn best_of_all_parts(
 
   // This bounds the size of `best`. Without it, the proof is slow.
   pigeonhole_in_range(best, item => item, 0, graph.item_count())
-  prove every item: Int { is_in_any(parts, item) == items.has(item) }
-  prove every choice: List<Int> {
-    if is_choice(graph, items, allowed, choice) {
-      weight_in_any(choice, parts, weights) == group_weight(choice, weights)
-    }
-  }
 }
 
 // What a choice has of one part is a choice from that part.

@@ -94,7 +94,7 @@ pub spec fn has_room(amounts: [Int], limit: Int, slot_count: Int) -> Bool {
   }
 }
 
-pub spec fn few_fit(amounts: [Int], limit: Int, threshold: Int, slot_count: Int) -> Bool {
+spec fn few_fit(amounts: [Int], limit: Int, threshold: Int, slot_count: Int) -> Bool {
   threshold > 0 and amounts.count(amount => amount >= threshold) <= (limit / threshold) * slot_count
 }
 

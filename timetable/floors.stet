@@ -2,8 +2,7 @@
 
 import bitset { BitSet }
 import ../proofs/floor_lemmas {
-  blocks_have_room, clash_needs_two, few_fit, has_room, items_have_room, rivals_need_a_slot_each,
-  shared_out,
+  blocks_have_room, clash_needs_two, has_room, items_have_room, rivals_need_a_slot_each, shared_out,
 }
 import ../proofs/timetable_lemmas { part_fits }
 import ../proofs/timetable_terms {
@@ -99,9 +98,6 @@ fn slots_for_largest(amounts: [Int], limit: Int) -> Int {
     if not (0 < threshold <= limit) { continue }
     needed = (sorted.size - smaller).ceil_div(limit / threshold)
     prove sorted[smaller..].count(amount => amount >= threshold) == sorted.size - smaller
-    prove every slot_count: Size {
-      if few_fit(amounts, limit, threshold, slot_count) { needed <= slot_count }
-    }
 
     floor = max(floor, needed)
   }

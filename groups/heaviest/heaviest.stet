@@ -88,6 +88,7 @@ fn heaviest_by_parts(graph: Graph, weights: [Int], items: BitSet, allowed: BitSe
 
   var best = List<Int>()
   for done, part in queue {
+    // `best` is the heaviest choice from the parts that are done.
     invariant is_best_so_far(graph, weights, items, allowed, queue[..done], best)
 
     share = heaviest_choice(graph, weights, part, allowed, 0, Int.max_value())
