@@ -3,7 +3,7 @@
 import bitset { BitSet }
 import ../proofs/group_terms { is_in }
 import ../proofs/timetable_lemmas { sorting_keeps_slot }
-import ../proofs/timetable_terms { is_ascending, is_in_order, is_slot, is_timetable }
+import ../proofs/timetable_terms { is_in_order, is_timetable }
 import ./bundle { Bundle, adding_keeps_rules, slot_mates_admit }
 import ./puzzle { Puzzle, block_has_home, block_is_whole }
 

@@ -4,8 +4,7 @@ import ../graph { Graph }
 import ../proofs/group_terms { is_clique }
 import ../proofs/timetable_lemmas { has_home, max_list_size, shares_slot }
 import ../proofs/timetable_terms {
-  home, is_ascending, is_forced_clash, is_timetable, is_true_reason, keeps_together, makes_sense,
-  must_share,
+  home, is_ascending, is_timetable, is_true_reason, keeps_together, makes_sense, must_share,
 }
 import ./bundle { Bundle }
 import ./joining { Joining }
